@@ -1,0 +1,20 @@
+# Notes
+
+## Open questions
+- **May hindsight split a request?** I took it that it may not, since the planner can't. That makes
+  it a knapsack problem, so a search that runs out of steps reports a range and not one number.
+- **Does an early valuable request use up its reserve?** I took it that it does. Otherwise room
+  would still be held for a latecomer who has already come.
+- **Can capacity differ between periods?** I took it to be fixed. For a new capacity, make a new
+  planner and give it starting reserves.
+
+## Rules that must always hold
+1. The amounts accepted in a period never add up to more than the capacity.
+2. Reserves are whole numbers from 0 to the capacity, and each includes the one before it.
+3. If a request would be accepted, the same request from a more valuable class would be too.
+4. Reserves change only when a period closes.
+5. Cheaper classes never take room that's held for better ones, and a request is declined only if
+   it would do that or doesn't fit.
+6. A reserve never falls when the demand above it reached it, and never rises when it didn't.
+7. The value reported as lost is what the best choice of that period's requests would have earned,
+   less what was earned. If it's a range, the true loss is inside it.
