@@ -5,9 +5,24 @@
 
 pub module
 
+import ./nudge { Carry, Demand, Level, Pace }
+
 pub data Options {
   // The reserves for the first period. Without them, nothing is held back at first.
   starting_reserves: List<Int>? = none,
+
+  // Nudges shrink with each period, from the scale of the whole capacity down to 1/steadiness of
+  // it. Lower follows a change in demand sooner, and higher wanders less when there's none.
+  // Starting reserves are trusted, so with those the nudges are small from the first period.
+  steadiness: Int = 50,
+}
+
+pub data Report {
+  // The reserves for the next period.
+  reserves: List<Int>,
+
+  // The value of the requests that were accepted.
+  earned: Int,
 }
 
 pub type SetupError =
@@ -18,6 +33,7 @@ pub type SetupError =
   | total_value_too_large
   | wrong_reserve_count
   | reserves_not_nested
+  | steadiness_not_positive
 
 SetupError is Shown {
   fn text(self) -> Text {
@@ -29,6 +45,7 @@ SetupError is Shown {
       :total_value_too_large => "the capacity times the highest value has to fit in an Int"
       :wrong_reserve_count => "there has to be one reserve fewer than there are classes"
       :reserves_not_nested => "the reserves have to be in rising order, from 0 to the capacity"
+      :steadiness_not_positive => "the steadiness has to be at least 1"
     }
   }
 }
@@ -63,7 +80,13 @@ pub type Planner {
 
   // For each class, how much more it and the classes below it may take between them.
   allowances: List<Int>,
+  carries: List<Carry>,
+  steadiness: Int,
+
+  // The next nudge is on the scale of capacity / divisor.
+  divisor: Int,
 }
+  claim @carries.size == @reserves.size and 1 <= @divisor <= @steadiness
   claim is_ranked(@values) and @reserves.size == @values.size - 1
   claim is_nested(@reserves, @capacity)
   claim every request in @requests { request.class < @values.size }
@@ -78,7 +101,7 @@ pub type Planner {
   }
 
   // Reserves change only between periods.
-  claim every pub method { @reserves == old @reserves }
+  claim every pub method except [close_period] { @reserves == old @reserves }
 
 // Makes a planner for classes with these values per unit, which go from highest to lowest.
 pub fn Planner.new(capacity: Int, values: [Int], options: Options = Options {}) -> Planner
@@ -102,8 +125,19 @@ pub fn Planner.new(capacity: Int, values: [Int], options: Options = Options {}) 
     fail :reserves_not_nested
   }
 
+  if options.steadiness < 1 { fail :steadiness_not_positive }
+
   allowances = full_allowances(capacity, reserves)
-  Planner { capacity, values: copy values, reserves, requests: [], allowances }
+  Planner {
+    capacity,
+    values: copy values,
+    reserves,
+    requests: [],
+    allowances,
+    carries: List.filled(values.size - 1, 0),
+    steadiness: options.steadiness,
+    divisor: if options.starting_reserves is none { 1 } else { options.steadiness },
+  }
 }
 
 fn full_allowances(capacity: Int, reserves: [Int]) -> List<Int> {
@@ -156,6 +190,92 @@ pub fn Planner.request(edit self, class: Int, amount: Int) -> Decision fails Req
   decision
 }
 
+// Ends the period: what's unused perishes, the reserves move, and the whole capacity is free again.
+pub fn Planner.close_period(edit self) -> Report {
+  claim @capacity == old @capacity and @values == old @values and @requests.is_empty()
+  claim result.reserves == @reserves
+  claim result.earned == (old @requests).sum(request => {
+    if request.is_accepted { request.amount * @values[request.class] } else { 0 }
+  })
+
+  // A reserve can only move toward the demand above it, and never past it.
+  claim every i, reserve in @reserves {
+    is_between(reserve, old @reserves[i], demand_above(old @requests, i, @capacity))
+  }
+
+  earned = @requests.sum(request => {
+    if request.is_accepted { request.amount * @values[request.class] } else { 0 }
+  })
+
+  levels = @nudged_levels()
+  @reserves = levels.map(level => level.reserve)
+  @carries = levels.map(level => level.carry)
+  @allowances = full_allowances(@capacity, @reserves)
+  @requests.clear()
+  if @divisor < @steadiness { @divisor += 1 }
+  Report { reserves: @reserves, earned }
+}
+
+fn Planner.nudged_levels(self) -> List<Level> {
+  claim result.size == @reserves.size
+  claim is_nested(result.map(level => level.reserve), @capacity)
+  claim every i, level in result {
+    is_between(level.reserve, @reserves[i], demand_above(@requests, i, @capacity))
+  }
+
+  asked = @asked_by_class()
+  pace = Pace { capacity: @capacity, divisor: @divisor }
+  var levels = List<Level>(), demand = Demand { amount: 0, value: 0 }
+  for i, reserve in @reserves {
+    invariant levels.size == i
+    invariant demand.amount == min(demand_above(@requests, i - 1, @capacity), @capacity)
+    invariant demand.amount >= 0
+    invariant every j, done in levels {
+      0 <= done.reserve <= @capacity and every k in 0..j { levels[k].reserve <= done.reserve }
+    }
+
+    invariant every j, done in levels {
+      is_between(done.reserve, @reserves[j], demand_above(@requests, j, @capacity))
+    }
+
+    proof demand_adds_up(@requests, i, @capacity)
+    amount = min(asked[i], @capacity - demand.amount)
+    demand = Demand { amount: demand.amount + amount, value: demand.value + amount * @values[i] }
+    before = Level { reserve, carry: @carries[i] }
+    level = nudge.toward(before, demand, @values[i], @values[i + 1], pace)
+
+    // A reserve includes the one before it, so it's pushed along if that one overtakes it.
+    levels.push(
+      if levels.last() is some(inner) and inner.reserve > level.reserve { inner } else { level }
+    )
+  }
+
+  levels
+}
+
+// Adds up each class's demand, as far as the capacity. A request that's larger than the capacity
+// is left out, since no reserve could have made room for it.
+fn Planner.asked_by_class(self) -> List<Int> {
+  claim result.size == @values.size
+  claim every class, total in result {
+    total >= 0 and total == min(demand_of(@requests, class, @capacity), @capacity)
+  }
+
+  var asked = List.filled(@values.size, 0)
+  for at, request in @requests {
+    invariant asked.size == @values.size
+    invariant every class, total in asked {
+      total >= 0 and total == min(demand_of(@requests[..at], class, @capacity), @capacity)
+    }
+
+    if request.amount <= @capacity {
+      asked[request.class] += min(request.amount, @capacity - asked[request.class])
+    }
+  }
+
+  asked
+}
+
 // If a request would be accepted, the same request from a more valuable class would be too.
 pub proof fn better_class_is_accepted_too(planner: Planner, class: Int, better: Int, amount: Int) {
   require 0 <= class < planner.values.size and 0 <= better < planner.values.size and amount >= 0
@@ -183,6 +303,34 @@ pub spec fn accepted_from(requests: [Request], class: Int) -> Int {
     0
   })
 }
+
+// The total that classes 0 to `last` asked for, in requests that the capacity could hold.
+pub spec fn demand_above(requests: [Request], last: Int, capacity: Int) -> Int {
+  requests.sum(request => if request.class <= last and request.amount <= capacity {
+    request.amount
+  } else {
+    0
+  })
+}
+
+spec fn demand_of(requests: [Request], class: Int, capacity: Int) -> Int {
+  requests.sum(request => if request.class == class and request.amount <= capacity {
+    request.amount
+  } else {
+    0
+  })
+}
+
+proof fn demand_adds_up(requests: [Request], class: Int, capacity: Int) {
+  claim demand_above(requests, class, capacity)
+    == demand_above(requests, class - 1, capacity) + demand_of(requests, class, capacity)
+
+  if requests.size > 0 {
+    demand_adds_up(requests[..requests.size - 1], class, capacity)
+  }
+}
+
+spec fn is_between(x: Int, a: Int, b: Int) -> Bool { min(a, b) <= x <= max(a, b) }
 
 spec fn held_above(reserves: [Int], class: Int) -> Int {
   if 1 <= class <= reserves.size { reserves[class - 1] } else { 0 }

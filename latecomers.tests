@@ -50,9 +50,69 @@ test "a bad setup is refused" {
   expect Planner(10, [3, 1, 2]) fails :values_not_ranked
   expect Planner(1 << 62, [2, 1]) fails :total_value_too_large
   expect Planner(10, [3, 2, 1], Options { starting_reserves: [1] }) fails :wrong_reserve_count
+  expect Planner(10, [2, 1], Options { steadiness: 0 }) fails :steadiness_not_positive
 }
 
 test "starting reserves have to be nested" {
   starting_reserves: List<Int> = each([5, 4], [-1, 4], [4, 11])
   expect Planner(10, [3, 2, 1], Options { starting_reserves }) fails :reserves_not_nested
+}
+
+// Sends one request from each class, cheapest first, and closes the period.
+fn run_period(edit planner: Planner, amounts: [Int]) -> Report {
+  for class, amount in reverse amounts { _ = planner.request(class, amount) }
+  planner.close_period()
+}
+
+test "closing reports what was earned, and frees the capacity" {
+  var planner = three_classes()
+  expect run_period(edit planner, [2, 3, 5]).earned == 2 * 9 + 3 * 5 + 5 * 2
+  expect planner.room_for(0) == 10
+  expect planner.close_period().earned == 0
+}
+
+test "declined requests count as demand, and nudges shrink until they reach the steadiness" {
+  var planner = Planner(120, [2, 1], Options { steadiness: 3 })
+  expect run_period(edit planner, [100, 120]).reserves == [60]
+  expect planner.close_period().reserves == [30]
+  expect planner.close_period().reserves == [10]
+  expect run_period(edit planner, [100, 0]).reserves == [30]
+}
+
+test "starting reserves get small nudges from the first period" {
+  var planner = Planner(100, [2, 1], Options { starting_reserves: [40] })
+  expect planner.close_period().reserves == [39]
+}
+
+test "steady demand gets exactly the room that it needs" {
+  var planner = Planner(20, [9, 5, 2], Options { starting_reserves: [each(0, 15), 15] })
+  for _ in 0..100 { _ = run_period(edit planner, [3, 7, 10]) }
+  for _ in 0..10 {
+    expect run_period(edit planner, [3, 7, 10]).reserves == [3, 10]
+  }
+}
+
+test "nothing is held for a class that never comes, or whose requests could never fit" {
+  var planner = Planner(4, [100, 1])
+  amount = each(0, 5)
+  for _ in 0..10 { expect run_period(edit planner, [amount, 4]).reserves == [0] }
+}
+
+test "nothing is held for a class that's worth no more than the next" {
+  var planner = Planner(10, [5, 5, 1])
+  expect run_period(edit planner, [4, 3, 10]).reserves == [0, 7]
+}
+
+test "a reserve is pushed along by the one before it" {
+  var planner = Planner(100, [10, 5, 5], Options { starting_reserves: [50, 50], steadiness: 10 })
+  expect planner.close_period().reserves == [45, 45]
+}
+
+test "the largest capacities and values don't overflow" {
+  (capacity, value) = each((Int.max_value(), 1), (Int.max_value() / 2, 2), (1, Int.max_value()))
+  var planner = Planner(capacity, [value, 1, 1], Options { steadiness: each(1, Int.max_value()) })
+  for _ in 0..3 { _ = planner.request(0, capacity) }
+  expect planner.close_period().earned == capacity * value
+  expect run_period(edit planner, [capacity, capacity, capacity]).earned > 0
+  expect planner.close_period().earned == 0
 }

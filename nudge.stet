@@ -1,0 +1,65 @@
+// Moves the reserves after a period.
+//
+// A reserve's last unit earns something if the demand above reaches it, and costs a sale to the
+// next class either way. So a reserve that was reached rises by how much more the demand above was
+// worth than the next class, and one that wasn't falls by the next class's value. They balance
+// where holding one more unit stops paying: with two classes, where the chance of reaching the
+// reserve is the lower value over the higher one (Littlewood's rule).
+
+// A nudge is often less than a unit, so reserves are tracked in millionths.
+const ticks_per_unit = 1_000_000
+const half_unit = ticks_per_unit / 2
+
+// The ticks that were rounded away to make a reserve a whole number.
+pub type Carry = Int where -half_unit <= it < half_unit
+
+pub data Level { reserve: Int, carry: Carry }
+
+// The demand from the classes above a reserve, as far as the capacity could have served it.
+pub data Demand { amount: Int, value: Int }
+
+// A nudge is `capacity / divisor` units, times a ratio of values.
+pub data Pace { capacity: Int, divisor: Int } where capacity >= 0 and divisor >= 1
+
+// Moves one reserve, which stands between a class worth `upper_value` and one worth `lower_value`.
+pub fn toward(
+  level: Level,
+  demand: Demand,
+  upper_value: Int,
+  lower_value: Int,
+  pace: Pace,
+) -> Level {
+  require upper_value >= 1 and lower_value >= 1
+
+  claim min(level.reserve, demand.amount) <= result.reserve <= max(level.reserve, demand.amount)
+
+  from = i128(level.reserve) * ticks_per_unit + level.carry
+  target = i128(demand.amount) * ticks_per_unit
+  cost = i128(lower_value) * ticks_per_unit
+
+  // Stopping at the demand lets a reserve settle when demand is steady, and keeps a large step
+  // safe.
+  if target > from and demand.amount > 0 {
+    mean_value = i128(demand.value) * ticks_per_unit / demand.amount
+    rounded(min(from + distance(mean_value - cost, upper_value, pace), target))
+  } else {
+    rounded(max(from - distance(cost, upper_value, pace), target))
+  }
+}
+
+// Turns a gain or a cost per unit into ticks. It's measured against the class just above and not
+// the best one, or a rare and very valuable class would bring the lower reserves to a standstill.
+// It's rounded up, so that no ratio of values is too small to move a reserve.
+fn distance(pull: i128, upper_value: Int, pace: Pace) -> i128 {
+  require pull >= 0 and upper_value >= 1
+
+  claim result >= 0
+
+  scale = i128(upper_value) * pace.divisor
+  (pull * pace.capacity + scale - 1) / scale
+}
+
+fn rounded(ticks: i128) -> Level {
+  reserve = (ticks + half_unit).floor_div(ticks_per_unit)
+  Level { reserve: Int(reserve), carry: Int(ticks - reserve * ticks_per_unit) }
+}
