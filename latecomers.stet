@@ -5,6 +5,7 @@
 
 pub module
 
+import ./hindsight { Item }
 import ./nudge { Carry, Demand, Level, Pace }
 
 pub data Options {
@@ -15,6 +16,10 @@ pub data Options {
   // it. Lower follows a change in demand sooner, and higher wanders less when there's none.
   // Starting reserves are trusted, so with those the nudges are small from the first period.
   steadiness: Int = 50,
+
+  // How many packings a close may look at to find the best choice in hindsight. If that isn't
+  // enough, it reports the loss as a range. Decisions and reserves don't depend on it.
+  hindsight_steps: Int = 5_000_000,
 }
 
 pub data Report {
@@ -23,6 +28,29 @@ pub data Report {
 
   // The value of the requests that were accepted.
   earned: Int,
+
+  // How much more the best choice of the period's requests would have earned.
+  lost: Loss,
+}
+
+// It's a range, including both ends, only if the search used up its `hindsight_steps`.
+pub type Loss = exactly(Int) | between(Int, Int)
+
+// Returns the loss, or the top of its range.
+pub fn Loss.at_most(self) -> Int {
+  match self {
+    :exactly(value) => value
+    :between(_, high) => high
+  }
+}
+
+pub Loss is Shown {
+  fn text(self) -> Text {
+    match self {
+      :exactly(value) => "{value}"
+      :between(low, high) => "{low} to {high}"
+    }
+  }
 }
 
 pub type SetupError =
@@ -34,6 +62,7 @@ pub type SetupError =
   | wrong_reserve_count
   | reserves_not_nested
   | steadiness_not_positive
+  | negative_hindsight_steps
 
 SetupError is Shown {
   fn text(self) -> Text {
@@ -46,6 +75,7 @@ SetupError is Shown {
       :wrong_reserve_count => "there has to be one reserve fewer than there are classes"
       :reserves_not_nested => "the reserves have to be in rising order, from 0 to the capacity"
       :steadiness_not_positive => "the steadiness has to be at least 1"
+      :negative_hindsight_steps => "hindsight_steps can't be negative"
     }
   }
 }
@@ -82,6 +112,7 @@ pub type Planner {
   allowances: List<Int>,
   carries: List<Carry>,
   steadiness: Int,
+  hindsight_steps: Int,
 
   // The next nudge is on the scale of capacity / divisor.
   divisor: Int,
@@ -126,6 +157,7 @@ pub fn Planner.new(capacity: Int, values: [Int], options: Options = Options {}) 
   }
 
   if options.steadiness < 1 { fail :steadiness_not_positive }
+  if options.hindsight_steps < 0 { fail :negative_hindsight_steps }
 
   allowances = full_allowances(capacity, reserves)
   Planner {
@@ -136,6 +168,7 @@ pub fn Planner.new(capacity: Int, values: [Int], options: Options = Options {}) 
     allowances,
     carries: List.filled(values.size - 1, 0),
     steadiness: options.steadiness,
+    hindsight_steps: options.hindsight_steps,
     divisor: if options.starting_reserves is none { 1 } else { options.steadiness },
   }
 }
@@ -198,6 +231,11 @@ pub fn Planner.close_period(edit self) -> Report {
     if request.is_accepted { request.amount * @values[request.class] } else { 0 }
   })
 
+  claim match result.lost {
+    :exactly(value) => value >= 0
+    :between(low, high) => 0 <= low < high
+  }
+
   // A reserve can only move toward the demand above it, and never past it.
   claim every i, reserve in @reserves {
     is_between(reserve, old @reserves[i], demand_above(old @requests, i, @capacity))
@@ -207,13 +245,23 @@ pub fn Planner.close_period(edit self) -> Report {
     if request.is_accepted { request.amount * @values[request.class] } else { 0 }
   })
 
+  lost = @loss(earned)
   levels = @nudged_levels()
   @reserves = levels.map(level => level.reserve)
   @carries = levels.map(level => level.carry)
   @allowances = full_allowances(@capacity, @reserves)
   @requests.clear()
   if @divisor < @steadiness { @divisor += 1 }
-  Report { reserves: @reserves, earned }
+  Report { reserves: @reserves, earned, lost }
+}
+
+fn Planner.loss(self, earned: Int) -> Loss {
+  items = @requests
+    .filter(request => 1 <= request.amount <= @capacity)
+    .map(request => Item { amount: request.amount, unit_value: @values[request.class] })
+  best = hindsight.best_value(items, @capacity, earned, @hindsight_steps)
+  if best.low == best.high { return :exactly(best.low - earned) }
+  :between(best.low - earned, best.high - earned)
 }
 
 fn Planner.nudged_levels(self) -> List<Level> {

@@ -51,6 +51,7 @@ test "a bad setup is refused" {
   expect Planner(1 << 62, [2, 1]) fails :total_value_too_large
   expect Planner(10, [3, 2, 1], Options { starting_reserves: [1] }) fails :wrong_reserve_count
   expect Planner(10, [2, 1], Options { steadiness: 0 }) fails :steadiness_not_positive
+  expect Planner(10, [2, 1], Options { hindsight_steps: -1 }) fails :negative_hindsight_steps
 }
 
 test "starting reserves have to be nested" {
@@ -115,4 +116,25 @@ test "the largest capacities and values don't overflow" {
   expect planner.close_period().earned == capacity * value
   expect run_period(edit planner, [capacity, capacity, capacity]).earned > 0
   expect planner.close_period().earned == 0
+}
+
+test "value is lost by holding too little, and by holding too much" {
+  var open = Planner(10, [9, 2])
+  expect run_period(edit open, [4, 10]).lost == :exactly(4 * 9 - 10 * 2)
+
+  var guarded = Planner(10, [9, 2], Options { starting_reserves: [4] })
+  expect run_period(edit guarded, [0, 10]).lost == :exactly(10 * 2)
+}
+
+test "nothing is lost in an empty period, or on a request that could never fit" {
+  var planner = Planner(10, [9, 2])
+  expect planner.close_period().lost == :exactly(0)
+  expect run_period(edit planner, [11, 3]).lost == :exactly(0)
+}
+
+test "the loss is a range if the search is cut short" {
+  var planner = Planner(10, [3, 2], Options { hindsight_steps: 0 })
+  lost = run_period(edit planner, [6, 5]).lost
+  expect lost == :between(8, 16)
+  expect "{lost}" == "8 to 16" and lost.at_most() == 16
 }

@@ -1,0 +1,126 @@
+// Finds the most that a period's requests could have earned, if each is taken whole or not at all.
+//
+// That's a knapsack problem. The search starts from a greedy choice, and reconsiders one item at a
+// time, beginning with those whose value per unit is closest to the margin. It keeps only the
+// packings that might still beat the best so far, and usually runs out of those within a few items
+// (Pisinger's expanding core).
+
+pub data Item { amount: Int, unit_value: Int } where amount >= 1 and unit_value >= 1
+
+// The best value is in this range, which is a single number unless the search ran out of steps.
+pub data Bounds { low: Int, high: Int }
+
+// While there are items left to take out, a packing may be overfull, with less than 0 to spare.
+// Its value may then be too large for an Int.
+data Packing { spare: i128, value: i128 }
+
+// The items that haven't been reconsidered yet. The next to consider is at the end of each list.
+data Undecided { packed: List<Item>, packed_amount: Int, left_out: List<Item> }
+
+// `known` is the value of some choice that fits, and a step is one packing that's looked at. No
+// item may be larger than the capacity, and the capacity times any unit value has to fit in an Int.
+pub fn best_value(items: [Item], capacity: Int, known: Int, max_steps: Int) -> Bounds {
+  claim known <= result.low <= result.high
+
+  room = usable_room(items, capacity)
+  var undecided = choose_greedily(items, room)
+  greedy_value = undecided.packed.sum(item => item.amount * item.unit_value)
+  var packings: List<Packing> = [
+    Packing { spare: room - undecided.packed_amount, value: greedy_value },
+  ]
+  var best = max(known, greedy_value), steps_left = max_steps, is_adding = true
+  loop {
+    invariant best >= known
+    decreases undecided.packed.size + undecided.left_out.size
+
+    for packing in packings {
+      if packing.spare >= 0 and packing.value > best { best = Int(packing.value) }
+    }
+
+    packings.retain(packing => undecided.ceiling(packing) > best)
+    if packings.is_empty() { return Bounds { low: best, high: best } }
+    if steps_left < packings.size {
+      var high = best
+      for packing in packings { high = max(high, Int(undecided.ceiling(packing))) }
+      return Bounds { low: best, high }
+    }
+
+    // With nothing undecided, no ceiling is above the best, so the search has already ended.
+    change = undecided.next_change(is_adding) else panic("a packing outlasted the items")
+    steps_left -= packings.size
+    packings = with_and_without(packings, change)
+    is_adding = not is_adding
+  }
+}
+
+// If every amount is a multiple of some number, the odd end of the capacity can't be filled. The
+// search would otherwise try every packing before it gave up on that.
+fn usable_room(items: [Item], capacity: Int) -> Int {
+  var common = 0
+  for item in items { common = common.gcd(item.amount) }
+  if common == 0 { 0 } else { capacity - capacity % common }
+}
+
+// Packs the most valuable items. Nothing that's packed is worth less per unit than anything that's
+// left out, which `ceiling` relies on.
+fn choose_greedily(items: [Item], room: Int) -> Undecided {
+  var packed = List<Item>(), left_out = List<Item>(), spare = room
+  for item in items.sorted_by(item => (-item.unit_value, -item.amount)) {
+    is_outranked = left_out.first() is some(first) and first.unit_value > item.unit_value
+    if item.amount <= spare and not is_outranked {
+      packed.push(item)
+      spare -= item.amount
+    } else {
+      left_out.push(item)
+    }
+  }
+
+  // Among items of equal unit value, the small ones come up first, since they fill gaps best.
+  left_out.sort_by(item => (item.unit_value, -item.amount))
+  Undecided { packed, packed_amount: room - spare, left_out }
+}
+
+// Returns a value that this packing can't exceed, whatever is done with the undecided items.
+fn Undecided.ceiling(self, packing: Packing) -> i128 {
+  if packing.spare < -@packed_amount { return 0 }  // It can never be made to fit.
+  next = if packing.spare >= 0 { @left_out.last() } else { @packed.last() }
+  packing.value + packing.spare * (next?.unit_value else 0)
+}
+
+// Picks an item to put in or take out, and returns what that would add to a packing.
+fn Undecided.next_change(edit self, prefers_adding: Bool) -> Packing? {
+  if (prefers_adding or @packed.is_empty()) and @left_out.pop() is some(item) {
+    return Packing { spare: -item.amount, value: item.amount * item.unit_value }
+  }
+
+  item = try @packed.pop()
+  @packed_amount -= item.amount
+  Packing { spare: item.amount, value: -item.amount * item.unit_value }
+}
+
+// Merges the packings with their changed versions. They're ordered from the most to spare to the
+// least, and one is dropped unless it's worth more than all those before it.
+fn with_and_without(packings: [Packing], change: Packing) -> List<Packing> {
+  var merged = List<Packing>(), next = 0
+  for packing in packings {
+    changed = Packing { spare: packing.spare + change.spare, value: packing.value + change.value }
+    while next < packings.size and packings[next].spare >= changed.spare {
+      add_if_better(edit merged, packings[next])
+      next += 1
+    }
+
+    add_if_better(edit merged, changed)
+  }
+
+  for packing in packings[next..] { add_if_better(edit merged, packing) }
+  merged
+}
+
+fn add_if_better(edit packings: List<Packing>, packing: Packing) {
+  if packings.last() is some(last) {
+    if packing.value <= last.value { return }
+    if packing.spare == last.spare { _ = packings.pop() }
+  }
+
+  packings.push(packing)
+}

@@ -1,0 +1,62 @@
+import random
+
+const plenty = 1_000_000
+
+fn item(amount: Int, unit_value: Int) -> Item { Item { amount, unit_value } }
+
+fn exactly(value: Int) -> Bounds { Bounds { low: value, high: value } }
+
+// The textbook knapsack table, with an entry for each amount of room.
+fn plain_best(items: [Item], capacity: Int) -> Int {
+  var best = List.filled(capacity + 1, 0)
+  for item in items {
+    for room in reverse item.amount..capacity + 1 {
+      best[room] = max(best[room], best[room - item.amount] + item.amount * item.unit_value)
+    }
+  }
+
+  best[capacity]
+}
+
+expect best_value([], 10, 0, plenty) == exactly(0)
+
+test "an item isn't split" {
+  expect best_value([item(6, 3), item(6, 3)], 10, 0, plenty) == exactly(18)
+}
+
+test "cheaper items that fill the room can beat a better one that doesn't" {
+  expect best_value([item(6, 3), item(5, 2), item(5, 2)], 10, 0, plenty) == exactly(20)
+}
+
+test "a search that runs out of steps gives a range" {
+  expect best_value([item(6, 3), item(5, 2), item(5, 2)], 10, 0, 0) == Bounds { low: 18, high: 26 }
+}
+
+test "even amounts in an odd capacity need no search" {
+  expect best_value(List.filled(100, item(2, 1)), 101, 0, 0) == exactly(100)
+}
+
+test "an overfull packing may be worth more than an Int holds" {
+  capacity = Int.max_value()
+  items = [item(capacity - 1, 1), item(capacity - 2, 1), item(capacity - 3, 1), item(3, 1)]
+  expect best_value(items, capacity, 0, plenty) == exactly(capacity)
+}
+
+test "it agrees with the textbook table, and a range holds the true answer" (seed: u32) {
+  var rng = random.new(seed)
+  capacity = rng.between(1, 200)
+  largest = rng.between(1, capacity)
+  smallest = rng.between(1, largest)
+  top_value = rng.between(1, 12)
+  var items = List<Item>()
+  for _ in 0..rng.below(30) {
+    items.push(item(rng.between(smallest, largest), rng.between(1, top_value)))
+  }
+
+  best = plain_best(items, capacity)
+  known = plain_best(items.first_items(rng.below(30)), capacity)
+  expect best_value(items, capacity, known, plenty) == exactly(best)
+
+  bounds = best_value(items, capacity, known, rng.below(20))
+  expect bounds.low <= best <= bounds.high <= capacity * top_value
+}
