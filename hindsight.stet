@@ -15,7 +15,8 @@ pub data Bounds { low: Int, high: Int }
 data Packing { spare: i128, value: i128 }
 
 // The items that haven't been reconsidered yet. The next to consider is at the end of each list.
-data Undecided { packed: List<Item>, packed_amount: Int, left_out: List<Item> }
+// `margin` is the highest unit value that the greedy choice left out.
+data Undecided { packed: List<Item>, packed_amount: Int, left_out: List<Item>, margin: Int }
 
 // `known` is the value of some choice that fits, and a step is one packing that's looked at. No
 // item may be larger than the capacity, and the capacity times any unit value has to fit in an Int.
@@ -23,7 +24,7 @@ pub fn best_value(items: [Item], capacity: Int, known: Int, max_steps: Int) -> B
   claim known <= result.low <= result.high
 
   room = usable_room(items, capacity)
-  var undecided = choose_greedily(items, room)
+  var undecided = choose_greedily(bundled(items, room), room)
   greedy_value = undecided.packed.sum(item => item.amount * item.unit_value)
   var packings: List<Packing> = [
     Packing { spare: room - undecided.packed_amount, value: greedy_value },
@@ -61,6 +62,24 @@ fn usable_room(items: [Item], capacity: Int) -> Int {
   if common == 0 { 0 } else { capacity - capacity % common }
 }
 
+// Replaces identical items by bundles of 1, 2, 4 and so on, which can still make up any number of
+// them that fits.
+fn bundled(items: [Item], room: Int) -> List<Item> {
+  var counts = Map<Item, Int>(), bundles = List<Item>()
+  for item in items { counts.increment(item) }
+  for item, count in counts {
+    var left = min(count, room / item.amount), size = 1
+    while left > 0 {
+      taken = min(size, left)
+      bundles.push(Item { ..item, amount: item.amount * taken })
+      left -= taken
+      size = 2 * taken
+    }
+  }
+
+  bundles
+}
+
 // Packs the most valuable items. Nothing that's packed is worth less per unit than anything that's
 // left out, which `ceiling` relies on.
 fn choose_greedily(items: [Item], room: Int) -> Undecided {
@@ -77,7 +96,12 @@ fn choose_greedily(items: [Item], room: Int) -> Undecided {
 
   // Among items of equal unit value, the small ones come up first, since they fill gaps best.
   left_out.sort_by(item => (item.unit_value, -item.amount))
-  Undecided { packed, packed_amount: room - spare, left_out }
+  Undecided {
+    packed,
+    packed_amount: room - spare,
+    left_out,
+    margin: left_out.last()?.unit_value else 0,
+  }
 }
 
 // Returns a value that this packing can't exceed, whatever is done with the undecided items.
@@ -89,13 +113,22 @@ fn Undecided.ceiling(self, packing: Packing) -> i128 {
 
 // Picks an item to put in or take out, and returns what that would add to a packing.
 fn Undecided.next_change(edit self, prefers_adding: Bool) -> Packing? {
-  if (prefers_adding or @packed.is_empty()) and @left_out.pop() is some(item) {
+  if @should_add(prefers_adding) and @left_out.pop() is some(item) {
     return Packing { spare: -item.amount, value: item.amount * item.unit_value }
   }
 
   item = try @packed.pop()
   @packed_amount -= item.amount
   Packing { spare: item.amount, value: -item.amount * item.unit_value }
+}
+
+// Ceilings only come down once the items at the margin are decided, so the closer side goes first.
+fn Undecided.should_add(self, prefers_adding: Bool) -> Bool {
+  to_add = @left_out.last() else return false
+  to_remove = @packed.last() else return true
+  below = @margin - to_add.unit_value
+  above = to_remove.unit_value - @margin
+  if below == above { prefers_adding } else { below < above }
 }
 
 // Merges the packings with their changed versions. They're ordered from the most to spare to the

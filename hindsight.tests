@@ -36,6 +36,20 @@ test "even amounts in an odd capacity need no search" {
   expect best_value(List.filled(100, item(2, 1)), 101, 0, 0) == exactly(100)
 }
 
+test "many slots of a few sizes need few steps, even if they can't fill the capacity" {
+  var items = List.filled_by(20_000, i => item(60 * (1 + i % 4), 5))
+  items.push(item(7, 9))
+  expect best_value(items, 1_000_000, 0, plenty) == exactly(7 * 9 + 999_960 * 5)
+}
+
+test "bundles can make up any number of identical items" {
+  count = each(1..=20)
+  bundles = bundled(List.filled(count, item(3, 1)), 50)
+  for wanted in 0..=16 {
+    expect plain_best(bundles, 3 * wanted) == 3 * min(wanted, count)
+  }
+}
+
 test "an overfull packing may be worth more than an Int holds" {
   capacity = Int.max_value()
   items = [item(capacity - 1, 1), item(capacity - 2, 1), item(capacity - 3, 1), item(3, 1)]
