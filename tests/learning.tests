@@ -1,0 +1,75 @@
+// Checks that the reserves that are learned are good ones, which no claim says.
+import latecomers { Planner }
+import random
+
+// Each class's demand is uniform in its range, and comes in single units, cheapest first.
+fn draw_demand(edit rng: random.Rng, ranges: [(Int, Int)]) -> List<Int> {
+  var demand = List<Int>()
+  for (low, high) in ranges { demand.push(rng.between(low, high)) }
+  demand
+}
+
+fn serve(edit planner: Planner, demand: [Int]) -> Int {
+  for class, units in reverse demand {
+    for _ in 0..units { _ = planner.request(class, 1) }
+  }
+
+  planner.close_period().earned
+}
+
+fn earned_with(reserves: [Int], capacity: Int, values: [Int], demand: [Int]) -> Int {
+  var left = capacity, earned = 0
+  for class, units in reverse demand {
+    sold = min(units, left - if class == 0 { 0 } else { reserves[class - 1] })
+    left -= sold
+    earned += sold * values[class]
+  }
+
+  earned
+}
+
+// Littlewood's rule holds a unit if the chance of selling it at 10 is worth more than a sure sale.
+// With demand from 1 to 50, that's every unit up to 50 - 5 * the lower value.
+test "with two classes, the reserve settles around the best one" {
+  lower_value = each(2, 5, 8)
+  var rng = random.new(1), planner = Planner(60, [10, lower_value]), total = 0
+  for period in 0..1100 {
+    _ = serve(edit planner, draw_demand(edit rng, [(1, 50), (60, 60)]))
+    if period >= 100 { total += planner.reserves[0] }
+  }
+
+  expect (total - 1000 * (50 - 5 * lower_value)).abs() <= 1000 * 2
+}
+
+test "with three classes, it earns 98% of what the best fixed reserves would have" {
+  values: List<Int> = each([100, 40, 10], [105, 95, 70], [1000, 10, 5])
+  var rng = random.new(2), planner = Planner(24, values)
+  var periods = List<List<Int>>(), earned = 0
+  for _ in 0..600 {
+    demand = draw_demand(edit rng, [(0, 8), (2, 14), (10, 30)])
+    earned += serve(edit planner, demand)
+    periods.push(demand)
+  }
+
+  for outer in 0..=24 {
+    for inner in 0..=outer {
+      expect earned * 100
+        >= 98 * periods.sum(demand => earned_with([inner, outer], 24, values, demand))
+    }
+  }
+}
+
+test "a very valuable class that never comes doesn't slow the others" {
+  var planner = Planner(50, [1_000_000, 10, 5])
+  for _ in 0..3 { _ = serve(edit planner, [0, 20, 50]) }
+  expect planner.reserves == [0, 20]
+}
+
+test "it follows a change in demand, however long it has been settled" {
+  var planner = Planner(50, [2, 1])
+  for _ in 0..500 { _ = serve(edit planner, [10, 50]) }
+  for _ in 0..40 { _ = serve(edit planner, [30, 50]) }
+  expect planner.reserves == [30]
+  for _ in 0..60 { _ = serve(edit planner, [0, 50]) }
+  expect planner.reserves == [0]
+}
