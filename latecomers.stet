@@ -5,8 +5,11 @@
 
 pub module
 
+import json { Json }
 import ./hindsight { Item }
-import ./nudge { Carry, Demand, Level, Pace }
+import ./nudge { Demand, Level, Pace }
+
+pub type Carry = nudge.Carry
 
 pub data Options {
   // The reserves for the first period. Without them, nothing is held back at first.
@@ -322,6 +325,57 @@ fn Planner.asked_by_class(self) -> List<Int> {
   }
 
   asked
+}
+
+// A planner is saved as its settings, what it has learned and the open period's requests.
+pub data Saved {
+  capacity: Int,
+  values: List<Int>,
+  steadiness: Int,
+  hindsight_steps: Int,
+  reserves: List<Int>,
+  carries: List<Carry>,
+  divisor: Int,
+  requests: List<Request>,
+}
+
+pub Planner is Json
+
+pub Planner is StandIn {
+  fn stand_in(self) -> Saved {
+    Saved {
+      capacity: @capacity,
+      values: @values,
+      steadiness: @steadiness,
+      hindsight_steps: @hindsight_steps,
+      reserves: @reserves,
+      carries: @carries,
+      divisor: @divisor,
+      requests: @requests,
+    }
+  }
+
+  rejection = "must be a planner whose settings, reserves and requests agree"
+
+  // The requests are decided again, so a damaged file can't bring back a period that's oversold.
+  fn from_stand_in(take saved: Saved) -> Planner? {
+    options = Options {
+      starting_reserves: saved.reserves,
+      steadiness: saved.steadiness,
+      hindsight_steps: saved.hindsight_steps,
+    }
+
+    fresh = Planner(saved.capacity, saved.values, options) catch _ { return none }
+    if saved.carries.size != fresh.reserves.size { return none }
+    if not (1 <= saved.divisor <= fresh.steadiness) { return none }
+    var planner = Planner { ..fresh, carries: saved.carries, divisor: saved.divisor }
+    for request in saved.requests {
+      decision = planner.request(request.class, request.amount) catch _ { return none }
+      if (decision is :accepted) != request.is_accepted { return none }
+    }
+
+    planner
+  }
 }
 
 // If a request would be accepted, the same request from a more valuable class would be too.
