@@ -140,6 +140,20 @@ pub type Planner {
 // Makes a planner for classes with these values per unit, which go from highest to lowest.
 pub fn Planner.new(capacity: Int, values: [Int], options: Options = Options {}) -> Planner
     fails SetupError {
+  spec given = options.starting_reserves
+
+  claim succeeds
+    == (capacity >= 0
+      and values.size > 0
+      and is_ranked(values)
+      and capacity * values[0] <= Int.max_value()
+      and options.steadiness >= 1
+      and options.hindsight_steps >= 0
+      and if given is some(starting) {
+        starting.size == values.size - 1 and is_nested(starting, capacity)
+      })
+
+  claim if succeeds and given is some(starting) { result.reserves == starting }
   claim if succeeds {
     result.capacity == capacity and result.values == values and result.requests.is_empty()
   }

@@ -138,3 +138,23 @@ test "the loss is a range if the search is cut short" {
   expect lost == :between(8, 16)
   expect "{lost}" == "8 to 16" and lost.at_most() == 16
 }
+
+type Natural = Int where it >= 0
+type Positive = Int where it >= 1
+type Class = Int where 0 <= it <= 2
+
+test "no valid numbers cause a panic, however large" (
+  capacity: Natural,
+  drawn_values: [Positive; 3],
+  steadiness: Positive,
+  periods: List<List<(Class, Natural)>>,
+) {
+  highest_allowed = Int.max_value() / max(capacity, 1)
+  values = drawn_values.map(value => min(value, highest_allowed)).sorted().reversed()
+  var planner = Planner(capacity, values, Options { steadiness, hindsight_steps: 100 })
+  for period in periods {
+    for (class, amount) in period { _ = planner.request(class, amount) }
+    report = planner.close_period()
+    expect report.earned + report.lost.at_most() <= capacity * values[0]
+  }
+}
