@@ -18,3 +18,14 @@
 6. A reserve never falls when the demand above it reached it, and never rises when it didn't.
 7. The value reported as lost is what the best choice of that period's requests would have earned,
    less what was earned. If it's a range, the true loss is inside it.
+
+## Other rules
+- A request that's larger than the whole capacity is declined, and counts neither as demand nor in
+  hindsight, since no reserve could have made room for it.
+- A request for 0 is accepted.
+- Values are whole numbers of at least 1, and the capacity times the highest has to fit in an Int.
+  Two classes may have the same value, and then the one that's listed first ranks higher.
+- Demand that equals a reserve leaves it where it is.
+- Nudges of less than a unit add up from one period to the next, so a reserve may not move at once.
+- A period with no requests lowers the reserves like any other, so don't close one for a day off.
+- Loading refuses a saved planner whose decisions don't follow from its reserves and requests.
