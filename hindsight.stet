@@ -22,6 +22,7 @@ data Undecided { packed: List<Item>, packed_amount: Int, left_out: List<Item>, m
 // item may be larger than the capacity, and the capacity times any unit value has to fit in an Int.
 pub fn best_value(items: [Item], capacity: Int, known: Int, max_steps: Int) -> Bounds {
   claim known <= result.low <= result.high
+  claim terminates
 
   room = usable_room(items, capacity)
   var undecided = choose_greedily(bundled(items, room), room)
@@ -70,6 +71,9 @@ fn bundled(items: [Item], room: Int) -> List<Item> {
   for item, count in counts {
     var left = min(count, room / item.amount), size = 1
     while left > 0 {
+      invariant size >= 1
+      decreases left
+
       taken = min(size, left)
       bundles.push(Item { ..item, amount: item.amount * taken })
       left -= taken
