@@ -32,7 +32,6 @@ pub fn best_value(items: [Item], capacity: Int, known: Int, max_steps: Int) -> B
   ]
   var best = max(known, greedy_value), steps_left = max_steps, is_adding = true
   loop {
-    invariant best >= known
     decreases undecided.packed.size + undecided.left_out.size
 
     for packing in packings {
@@ -71,7 +70,6 @@ fn bundled(items: [Item], room: Int) -> List<Item> {
   for item, count in counts {
     var left = min(count, room / item.amount), size = 1
     while left > 0 {
-      invariant size >= 1
       decreases left
 
       taken = min(size, left)

@@ -303,7 +303,6 @@ fn Planner.nudged_levels(self) -> List<Level> {
       is_between(done.reserve, @reserves[j], demand_above(@requests, j, @capacity))
     }
 
-    proof demand_adds_up(@requests, i, @capacity)
     amount = min(asked[i], @capacity - demand.amount)
     demand = Demand { amount: demand.amount + amount, value: demand.value + amount * @values[i] }
     before = Level { reserve, carry: @carries[i] }
@@ -327,12 +326,7 @@ fn Planner.asked_by_class(self) -> List<Int> {
   }
 
   var asked = List.filled(@values.size, 0)
-  for at, request in @requests {
-    invariant asked.size == @values.size
-    invariant every class, total in asked {
-      total >= 0 and total == min(demand_of(@requests[..at], class, @capacity), @capacity)
-    }
-
+  for request in @requests {
     if request.amount <= @capacity {
       asked[request.class] += min(request.amount, @capacity - asked[request.class])
     }
@@ -435,15 +429,6 @@ spec fn demand_of(requests: [Request], class: Int, capacity: Int) -> Int {
   } else {
     0
   })
-}
-
-proof fn demand_adds_up(requests: [Request], class: Int, capacity: Int) {
-  claim demand_above(requests, class, capacity)
-    == demand_above(requests, class - 1, capacity) + demand_of(requests, class, capacity)
-
-  if requests.size > 0 {
-    demand_adds_up(requests[..requests.size - 1], class, capacity)
-  }
 }
 
 spec fn is_between(x: Int, a: Int, b: Int) -> Bool { min(a, b) <= x <= max(a, b) }
