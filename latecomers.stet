@@ -137,6 +137,18 @@ pub type Planner {
   // Reserves change only between periods.
   claim every pub method except [close_period] { @reserves == old @reserves }
 
+  // So does the rest of what was learned, and the settings never change.
+  claim every pub method except [close_period] {
+    @carries == old @carries and @divisor == old @divisor
+  }
+
+  claim every pub method {
+    @capacity == old @capacity
+      and @values == old @values
+      and @steadiness == old @steadiness
+      and @hindsight_steps == old @hindsight_steps
+  }
+
 // Makes a planner for classes with these values per unit, which go from highest to lowest.
 pub fn Planner.new(capacity: Int, values: [Int], options: Options = Options {}) -> Planner
     fails SetupError {
@@ -153,9 +165,21 @@ pub fn Planner.new(capacity: Int, values: [Int], options: Options = Options {}) 
         starting.size == values.size - 1 and is_nested(starting, capacity)
       })
 
-  claim if succeeds and given is some(starting) { result.reserves == starting }
+  claim if succeeds and given is some(starting) {
+    result.reserves == starting and result.divisor == options.steadiness
+  }
+
+  claim if succeeds and given is none {
+    result.reserves.all(reserve => reserve == 0) and result.divisor == 1
+  }
+
   claim if succeeds {
-    result.capacity == capacity and result.values == values and result.requests.is_empty()
+    result.capacity == capacity
+      and result.values == values
+      and result.steadiness == options.steadiness
+      and result.hindsight_steps == options.hindsight_steps
+      and result.requests.is_empty()
+      and result.carries.all(carry => carry == 0)
   }
 
   if capacity < 0 { fail :negative_capacity }
@@ -243,6 +267,7 @@ pub fn Planner.request(edit self, class: Int, amount: Int) -> Decision fails Req
 // Ends the period: what's unused perishes, the reserves move, and the whole capacity is free again.
 pub fn Planner.close_period(edit self) -> Report {
   claim @capacity == old @capacity and @values == old @values and @requests.is_empty()
+  claim @divisor == min(old @divisor + 1, @steadiness)
   claim result.reserves == @reserves
   claim result.earned == (old @requests).sum(request => {
     if request.is_accepted { request.amount * @values[request.class] } else { 0 }
