@@ -30,6 +30,11 @@ test "without starting reserves, it's first come, first served" {
   expect Planner(10, [9, 5, 2]).room_for(2) == 10
 }
 
+test "the defaults are those in README.md" {
+  expect Options {}
+    == Options { starting_reserves: none, steadiness: 50, hindsight_steps: 5_000_000 }
+}
+
 test "an amount of 0 always fits, and the largest amount doesn't overflow" {
   var planner = Planner(each(0, 10), [1])
   expect planner.request(0, 0) == :accepted
@@ -109,6 +114,19 @@ test "a reserve is pushed along by the one before it" {
   expect planner.close_period().reserves == [45, 45]
 }
 
+test "a reserve that's only equal to the one before it keeps its own carry" {
+  // The first falls by a tenth of a unit, and the second by a fifth.
+  var planner = Planner(100, [50, 5, 1], Options { starting_reserves: [50, 50], steadiness: 100 })
+  _ = planner.close_period()
+  expect planner.reserves == [50, 50] and planner.carries == [-100_000, -200_000]
+}
+
+test "a reserve that's pushed along takes the carry of the one before it" {
+  var planner = Planner(100, [50, 5, 5], Options { starting_reserves: [50, 50], steadiness: 100 })
+  _ = planner.close_period()
+  expect planner.reserves == [50, 50] and planner.carries == [-100_000, -100_000]
+}
+
 test "the largest capacities and values don't overflow" {
   (capacity, value) = each((Int.max_value(), 1), (Int.max_value() / 2, 2), (1, Int.max_value()))
   var planner = Planner(capacity, [value, 1, 1], Options { steadiness: each(1, Int.max_value()) })
@@ -137,6 +155,15 @@ test "the loss is a range if the search is cut short" {
   lost = run_period(edit planner, [6, 5]).lost
   expect lost == :between(8, 16)
   expect "{lost}" == "8 to 16" and lost.at_most() == 16
+}
+
+test "by default, the search is long enough for a period that's hard to pack" {
+  // Every amount but one is even, so there's always a packing that might yet fill the last unit.
+  amounts = List.filled_by(100, i => 1000 + 2 * i * i) + [99_999]
+  hindsight_steps = each(Options {}.hindsight_steps, 1_000_000)
+  var planner = Planner(100_001, [1], Options { hindsight_steps })
+  for amount in amounts { _ = planner.request(0, amount) }
+  expect (planner.close_period().lost is :exactly(_)) == (hindsight_steps > 1_000_000)
 }
 
 type Natural = Int where it >= 0

@@ -1,5 +1,6 @@
 // Compares the planner, as a user sees it, with a slow model written from the rules in NOTES.md.
 import latecomers { Options, Planner }
+import random
 
 type Class = Int where 0 <= it <= 3
 type Amount = Int where 0 <= it <= 14
@@ -75,5 +76,22 @@ test "the planner agrees with the model" (capacity: Amount, gaps: [Gap; 4], step
         period.clear()
       }
     }
+  }
+}
+
+// Generated periods are short, so this one is written out. The best requests come last.
+test "it agrees with the model in periods of many thousands of requests" {
+  capacity = 300
+  var rng = random.new(3), planner = Planner(capacity, [9, 5, 2, 1])
+  for _ in 0..2 {
+    var period = List<Asked>()
+    for class in reverse 0..4 {
+      for _ in 0..if class == 0 { 20 } else { 2500 } {
+        check_request(edit planner, edit period, class, rng.between(1, 14))
+      }
+    }
+
+    check_close(edit planner, period)
+    expect planner.capacity == capacity
   }
 }

@@ -1,0 +1,27 @@
+// Runs the period of a million requests that README.md mentions, and checks each of its totals.
+import latecomers { Options, Planner }
+
+type WrongAnswer { what: Text }
+
+fn check(is_right: Bool, what: Str) {
+  if not is_right { fail WrongAnswer { what } }
+}
+
+fn main() {
+  var planner = Planner(1_000_000, [9, 5, 2], Options { starting_reserves: [100_000, 400_000] })
+  var sold = List.filled(3, 0)
+  for (class, count, amount) in [(2, 700_000, 1), (1, 200_000, 2), (0, 100_000, 3)] {
+    for _ in 0..count {
+      if planner.request(class, amount) is :accepted { sold[class] += amount }
+    }
+  }
+
+  check(sold == [99_999, 300_000, 600_000], "the amounts sold")
+  report = planner.close_period()
+  check(report.earned == 9 * 99_999 + 5 * 300_000 + 2 * 600_000, "the value earned")
+  best = 9 * 300_000 + 5 * 400_000 + 2 * 300_000
+  check(report.lost == :exactly(best - report.earned), "the value lost")
+
+  // Each rises by 20,000 units times its gain over the value above it: 4/9, and (47/7 - 2)/5.
+  check(report.reserves == [108_889, 418_857], "the reserves")
+}
