@@ -283,6 +283,9 @@ pub fn Planner.close_period(edit self) -> Report {
     is_between(reserve, old @reserves[i], demand_above(old @requests, i, @capacity))
   }
 
+  // It does move, and by just this much.
+  claim every i in 0..@reserves.size { @ticks(i) == (old self).next_ticks(i) }
+
   earned = @requests.sum(request => {
     if request.is_accepted { request.amount * @values[request.class] } else { 0 }
   })
@@ -313,6 +316,8 @@ fn Planner.nudged_levels(self) -> List<Level> {
     is_between(level.reserve, @reserves[i], demand_above(@requests, i, @capacity))
   }
 
+  claim every i, level in result { level.ticks() == @next_ticks(i) }
+
   asked = @asked_by_class()
   pace = Pace { capacity: @capacity, divisor: @divisor }
   var levels = List<Level>(), demand = Demand { amount: 0, value: 0 }
@@ -320,6 +325,8 @@ fn Planner.nudged_levels(self) -> List<Level> {
     invariant levels.size == i
     invariant demand.amount == min(demand_above(@requests, i - 1, @capacity), @capacity)
     invariant demand.amount >= 0
+    invariant demand.amount == @served(i - 1) and demand.value == @served_value(i - 1)
+    invariant every j, done in levels { done.ticks() == @next_ticks(j) }
     invariant every j, done in levels {
       0 <= done.reserve <= @capacity and every k in 0..j { levels[k].reserve <= done.reserve }
     }
@@ -332,11 +339,17 @@ fn Planner.nudged_levels(self) -> List<Level> {
     demand = Demand { amount: demand.amount + amount, value: demand.value + amount * @values[i] }
     before = Level { reserve, carry: @carries[i] }
     level = nudge.toward(before, demand, @values[i], @values[i + 1], pace)
+    prove before.ticks() == @ticks(i)
+    prove demand.amount == @served(i) and demand.value == @served_value(i)
+    prove level.ticks() == @nudged_alone(i)
+    prove nudge.whole_units(level.ticks()) == level.reserve
+    prove if levels.last() is some(inner) { nudge.whole_units(@next_ticks(i - 1)) == inner.reserve }
 
     // A reserve includes the one before it, so it's pushed along if that one overtakes it.
     levels.push(
       if levels.last() is some(inner) and inner.reserve > level.reserve { inner } else { level }
     )
+    prove levels[i].ticks() == @next_ticks(i)
   }
 
   levels
@@ -421,6 +434,56 @@ pub proof fn better_class_is_accepted_too(planner: Planner, class: Int, better: 
   }
 }
 
+// If the demand above went beyond a reserve, and was worth more than the next class, a close raises
+// it. It goes to that demand, or else by at least capacity / divisor times (upper - lower) / upper.
+pub proof fn reserve_that_was_too_small_rises(planner: Planner, i: Int) {
+  require 0 <= i < planner.reserves.size and planner.served(i) > planner.reserves[i]
+  require planner.values[i] > planner.values[i + 1]
+
+  spec upper = planner.values[i]
+  spec lower = planner.values[i + 1]
+  spec rise = planner.next_ticks(i) - planner.ticks(i)
+
+  claim rise > 0
+  claim planner.next_ticks(i) >= planner.served(i) * nudge.ticks_per_unit
+    or rise * planner.divisor * upper >= planner.capacity * (upper - lower) * nudge.ticks_per_unit
+
+  served_is_worth_at_least(planner, i)
+  spec mean = planner.served_value(i) * nudge.ticks_per_unit / planner.served(i)
+  spec pull = mean - lower * nudge.ticks_per_unit
+  spec step = nudge.step(pull, upper, planner.pace())
+  prove mean >= upper * nudge.ticks_per_unit
+  prove pull * planner.capacity >= planner.capacity * (upper - lower) * nudge.ticks_per_unit
+  prove planner.next_ticks(i) >= planner.served(i) * nudge.ticks_per_unit or rise >= step
+  prove if rise >= step {
+    rise * planner.divisor * upper >= step * planner.divisor * upper
+  }
+}
+
+// If the demand above fell short of a reserve, a close lowers it. It goes to that demand, or to the
+// reserve before it, or else by at least capacity / divisor times lower / upper.
+pub proof fn reserve_that_was_too_large_falls(planner: Planner, i: Int) {
+  require 0 <= i < planner.reserves.size and planner.served(i) < planner.reserves[i]
+
+  spec upper = planner.values[i]
+  spec lower = planner.values[i + 1]
+  spec fall = planner.ticks(i) - planner.next_ticks(i)
+  spec is_held_up = i > 0 and planner.next_ticks(i) == planner.next_ticks(i - 1)
+
+  claim is_held_up or fall > 0
+  claim is_held_up
+    or planner.next_ticks(i) == planner.served(i) * nudge.ticks_per_unit
+    or fall * planner.divisor * upper >= planner.capacity * lower * nudge.ticks_per_unit
+}
+
+proof fn served_is_worth_at_least(planner: Planner, last: Int) {
+  require 0 <= last < planner.values.size
+
+  claim planner.served_value(last) >= planner.served(last) * planner.values[last]
+
+  if last > 0 { served_is_worth_at_least(planner, last - 1) }
+}
+
 // The claims above are written in terms of these definitions.
 
 // Whether this amount fits in the capacity, and leaves each reserve above its class untouched.
@@ -446,6 +509,41 @@ pub spec fn demand_above(requests: [Request], last: Int, capacity: Int) -> Int {
   } else {
     0
   })
+}
+
+// Reserve i with the part of a unit that's carried over, in millionths.
+pub spec fn Planner.ticks(self, i: Int) -> Int {
+  (@reserves.get(i) else 0) * nudge.ticks_per_unit + (@carries.get(i) else 0)
+}
+
+// Where a close would put reserve i. That's where its own nudge takes it, unless the reserve before
+// it would then be a larger whole number.
+pub spec fn Planner.next_ticks(self, i: Int) -> Int {
+  decreases i
+
+  own = @nudged_alone(i)
+  if i <= 0 { return own }
+  inner = @next_ticks(i - 1)
+  if nudge.whole_units(inner) > nudge.whole_units(own) { inner } else { own }
+}
+
+spec fn Planner.nudged_alone(self, i: Int) -> Int {
+  upper = @values.get(i) else 0
+  lower = @values.get(i + 1) else 0
+  nudge.ticks_after(@ticks(i), @served(i), @served_value(i), upper, lower, @pace())
+}
+
+spec fn Planner.pace(self) -> Pace { Pace { capacity: @capacity, divisor: @divisor } }
+
+// How much of the demand from classes 0 to `last` the capacity could have served.
+pub spec fn Planner.served(self, last: Int) -> Int {
+  min(demand_above(@requests, last, @capacity), @capacity)
+}
+
+// What that would have earned, with the better classes served first.
+spec fn Planner.served_value(self, last: Int) -> Int {
+  if not (0 <= last < @values.size) { return 0 }
+  @served_value(last - 1) + (@served(last) - @served(last - 1)) * @values[last]
 }
 
 spec fn demand_of(requests: [Request], class: Int, capacity: Int) -> Int {

@@ -7,7 +7,7 @@
 // reserve is the lower value over the higher one (Littlewood's rule).
 
 // A nudge is often less than a unit, so reserves are tracked in millionths.
-const ticks_per_unit = 1_000_000
+pub const ticks_per_unit = 1_000_000
 const half_unit = ticks_per_unit / 2
 
 // The ticks that were rounded away to make a reserve a whole number.
@@ -32,6 +32,8 @@ pub fn toward(
   require upper_value >= 1 and lower_value >= 1
 
   claim min(level.reserve, demand.amount) <= result.reserve <= max(level.reserve, demand.amount)
+  claim result.ticks()
+    == ticks_after(level.ticks(), demand.amount, demand.value, upper_value, lower_value, pace)
 
   from = i128(level.reserve) * ticks_per_unit + level.carry
   target = i128(demand.amount) * ticks_per_unit
@@ -53,13 +55,47 @@ pub fn toward(
 fn distance(pull: i128, upper_value: Int, pace: Pace) -> i128 {
   require pull >= 0 and upper_value >= 1
 
-  claim result >= 0
+  claim result >= 0 and result == step(pull, upper_value, pace)
 
   scale = i128(upper_value) * pace.divisor
   (pull * pace.capacity + scale - 1) / scale
 }
 
 fn rounded(ticks: i128) -> Level {
+  claim result.ticks() == ticks
+
   reserve = (ticks + half_unit).floor_div(ticks_per_unit)
   Level { reserve: Int(reserve), carry: Int(ticks - reserve * ticks_per_unit) }
+}
+
+// The claims above are written in terms of these definitions.
+
+pub spec fn Level.ticks(self) -> Int { @reserve * ticks_per_unit + @carry }
+
+// The whole number of units that's nearest, with a half going up.
+pub spec fn whole_units(ticks: Int) -> Int { (ticks + half_unit).floor_div(ticks_per_unit) }
+
+// Where a reserve that's at `from` ends up, if the demand above was `amount` units worth `value`.
+pub spec fn ticks_after(
+  from: Int,
+  amount: Int,
+  value: Int,
+  upper_value: Int,
+  lower_value: Int,
+  pace: Pace,
+) -> Int {
+  target = amount * ticks_per_unit
+  cost = lower_value * ticks_per_unit
+  if amount <= 0 or target <= from { return max(from - step(cost, upper_value, pace), target) }
+  min(from + step(value * ticks_per_unit / amount - cost, upper_value, pace), target)
+}
+
+// `capacity / divisor` times `pull / upper_value`, rounded up.
+pub spec fn step(pull: Int, upper_value: Int, pace: Pace) -> Int {
+  claim if pull >= 0 and upper_value >= 1 {
+    result * pace.divisor * upper_value >= pull * pace.capacity
+  }
+
+  scale = max(upper_value * pace.divisor, 1)
+  (pull * pace.capacity + scale - 1) / scale
 }

@@ -1,7 +1,7 @@
 // Runs the period of a million requests that README.md mentions, and checks each of its totals.
 import latecomers { Options, Planner }
 
-type WrongAnswer { what: Text }
+data WrongAnswer { what: Text }
 
 fn check(is_right: Bool, what: Str) {
   if not is_right { fail WrongAnswer { what } }
