@@ -5,6 +5,8 @@
 // packings that might still beat the best so far, and usually runs out of those within a few items
 // (Pisinger's expanding core).
 
+part proofs/knapsack
+
 pub data Item { amount: Int, unit_value: Int } where amount >= 1 and unit_value >= 1
 
 // The best value is in this range, which is a single number unless the search ran out of steps.
@@ -21,6 +23,8 @@ data Undecided { packed: List<Item>, packed_amount: Int, left_out: List<Item>, m
 // `known` is the value of some choice that fits, and a step is one packing that's looked at. No
 // item may be larger than the capacity, and the capacity times any unit value has to fit in an Int.
 pub fn best_value(items: [Item], capacity: Int, known: Int, max_steps: Int) -> Bounds {
+  proved require capacity >= 0
+
   claim known <= result.low <= result.high
   claim terminates
 
@@ -57,28 +61,71 @@ pub fn best_value(items: [Item], capacity: Int, known: Int, max_steps: Int) -> B
 // If every amount is a multiple of some number, the odd end of the capacity can't be filled. The
 // search would otherwise try every packing before it gave up on that.
 fn usable_room(items: [Item], capacity: Int) -> Int {
+  proved require capacity >= 0
+
+  claim 0 <= result <= capacity and best_of(items, result) == best_of(items, capacity)
+
   var common = 0
-  for item in items { common = common.gcd(item.amount) }
+  for at, item in items {
+    invariant common >= 0 and (common == 0) == (at == 0)
+    invariant every j in 0..at { is_multiple(items[j].amount, common) }
+
+    spec before = common
+    common = common.gcd(item.amount)
+    prove every j in 0..at { is_multiple(items[j].amount, common) } by {
+      multiple_of_multiple(items[j].amount, before, common)
+    }
+  }
+
+  proof if common > 0 {
+    odd_end_is_unused(items, common, capacity / common, capacity % common)
+  }
+
   if common == 0 { 0 } else { capacity - capacity % common }
 }
 
 // Replaces identical items by bundles of 1, 2, 4 and so on, which can still make up any number of
 // them that fits.
 fn bundled(items: [Item], room: Int) -> List<Item> {
+  proved require room >= 0
+
+  claim best_of(result, room) == best_of(items, room)
+
   var counts = Map<Item, Int>(), bundles = List<Item>()
-  for item in items { counts.increment(item) }
+  for at, item in items {
+    invariant every other: Item { (counts.get(other) else 0) == items[..at].count_of(other) }
+
+    counts.increment(item)
+  }
+
+  // The items that the bundles so far stand for.
+  spec var done = items[..0]
   for item, count in counts {
+    invariant are_equivalent(bundles, done, room)
+    invariant every other: Item {
+      done.count_of(other) == if _rest.has(other) { 0 } else { items.count_of(other) }
+    }
+
     var left = min(count, room / item.amount), size = 1
+    spec wanted = left
     while left > 0 {
+      invariant 0 <= left <= wanted and 1 <= size <= wanted - left + 1
+      invariant are_equivalent(bundles, with_copies(done, item, wanted - left), room)
       decreases left
 
       taken = min(size, left)
-      bundles.push(Item { ..item, amount: item.amount * taken })
+      bundle = Item { ..item, amount: item.amount * taken }
+      proof bundle_stands_for_copies(bundles, done, item, wanted - left, bundle, taken, room)
+      bundles.push(bundle)
       left -= taken
       size = 2 * taken
     }
+
+    proof surplus_is_unused(done, item, count, room)
+    spec done = with_copies(done, item, count)
   }
 
+  proof order_is_ignored(done, items, room)
   bundles
 }
 
@@ -158,4 +205,14 @@ fn add_if_better(edit packings: List<Packing>, packing: Packing) {
   }
 
   packings.push(packing)
+}
+
+// The most that can be earned in this much room, by trying each item both in and out.
+pub spec fn best_of(items: [Item], room: Int) -> Int {
+  claim result >= 0
+
+  last = items.last() else return 0
+  others = items[..items.size - 1]
+  if last.amount > room { return best_of(others, room) }
+  max(best_of(others, room), best_of(others, room - last.amount) + last.amount * last.unit_value)
 }
