@@ -5,7 +5,7 @@
 // packings that might still beat the best so far, and usually runs out of those within a few items
 // (Pisinger's expanding core).
 
-part proofs/knapsack
+part proofs/knapsack, proofs/search
 
 pub data Item { amount: Int, unit_value: Int } where amount >= 1 and unit_value >= 1
 
@@ -18,14 +18,26 @@ data Packing { spare: i128, value: i128 }
 
 // The items that haven't been reconsidered yet. The next to consider is at the end of each list.
 // `margin` is the highest unit value that the greedy choice left out.
-data Undecided { packed: List<Item>, packed_amount: Int, left_out: List<Item>, margin: Int }
+type Undecided { packed: List<Item>, packed_amount: Int, left_out: List<Item>, margin: Int }
+  claim @packed_amount == total_amount(@packed) and @packed_amount >= 0 and @margin >= 0
+
+  // Both lists lead away from the margin, which `ceiling` relies on.
+  claim every i, item in @packed {
+    item.unit_value >= @margin and every j in 0..i { @packed[j].unit_value >= item.unit_value }
+  }
+
+  claim every i, item in @left_out {
+    item.unit_value <= @margin and every j in 0..i { @left_out[j].unit_value <= item.unit_value }
+  }
 
 // `known` is the value of some choice that fits, and a step is one packing that's looked at. No
 // item may be larger than the capacity, and the capacity times any unit value has to fit in an Int.
 pub fn best_value(items: [Item], capacity: Int, known: Int, max_steps: Int) -> Bounds {
-  proved require capacity >= 0
+  spec answer = best_of(items, capacity)
 
-  claim known <= result.low <= result.high
+  proved require capacity >= 0 and known <= best_of(items, capacity)
+
+  claim known <= result.low <= answer <= result.high
   claim terminates
 
   room = usable_room(items, capacity)
@@ -35,25 +47,60 @@ pub fn best_value(items: [Item], capacity: Int, known: Int, max_steps: Int) -> B
     Packing { spare: room - undecided.packed_amount, value: greedy_value },
   ]
   var best = max(known, greedy_value), steps_left = max_steps, is_adding = true
+  proof everything_fits(undecided.packed, undecided.left_out, room)
+  prove undecided.reaches(packings[0].spare, packings[0].value, answer)
   loop {
+    // No packing leads to more than the answer, and one leads to it unless it's already found.
+    invariant known <= best <= answer and best >= 0
+    invariant not undecided.any_reaches(packings, answer + 1)
+    invariant best == answer or undecided.any_reaches(packings, answer)
+    invariant is_ordered(packings)
     decreases undecided.packed.size + undecided.left_out.size
 
-    for packing in packings {
+    spec best_before = best
+    for at, packing in packings {
+      invariant known <= best <= answer and best >= 0
+      invariant best >= best_before
+
+      proof if packing.spare >= 0 {
+        everything_fits(
+          undecided.packed,
+          undecided.left_out,
+          packing.spare + undecided.packed_amount,
+        )
+        prove undecided.reaches(packing.spare, packing.value, packing.value)
+        prove not undecided.reaches(packing.spare, packing.value, answer + 1)
+      }
+
       if packing.spare >= 0 and packing.value > best { best = Int(packing.value) }
     }
 
+    spec all = packings
     packings.retain(packing => undecided.ceiling(packing) > best)
+    prove best == answer or undecided.any_reaches(packings, answer)
+    prove not undecided.any_reaches(packings, answer + 1)
+    prove is_ordered(packings)
     if packings.is_empty() { return Bounds { low: best, high: best } }
     if steps_left < packings.size {
       var high = best
-      for packing in packings { high = max(high, Int(undecided.ceiling(packing))) }
+      for at, packing in packings {
+        invariant high >= best
+          and (high >= answer or not undecided.any_reaches(packings[..at], answer))
+
+        high = max(high, Int(undecided.ceiling(packing)))
+      }
+
       return Bounds { low: best, high }
     }
 
     // With nothing undecided, no ceiling is above the best, so the search has already ended.
+    spec before = undecided
+    spec kept = packings
     change = undecided.next_change(is_adding) else panic("a packing outlasted the items")
     steps_left -= packings.size
     packings = with_and_without(packings, change)
+    proof deciding_keeps_goal(before, undecided, change, kept, packings, answer)
+    proof deciding_keeps_goal(before, undecided, change, kept, packings, answer + 1)
     is_adding = not is_adding
   }
 }
@@ -132,8 +179,37 @@ fn bundled(items: [Item], room: Int) -> List<Item> {
 // Packs the most valuable items. Nothing that's packed is worth less per unit than anything that's
 // left out, which `ceiling` relies on.
 fn choose_greedily(items: [Item], room: Int) -> Undecided {
+  proved require room >= 0
+
+  claim result.packed_amount <= room
+  claim best_of(result.packed + result.left_out, room) == best_of(items, room)
+
   var packed = List<Item>(), left_out = List<Item>(), spare = room
-  for item in items.sorted_by(item => (-item.unit_value, -item.amount)) {
+  ranked = items.sorted_by(item => (-item.unit_value, -item.amount))
+  prove every i, item in ranked {
+    every j in 0..i { ranked[j].unit_value >= item.unit_value }
+  }
+
+  for at, item in ranked {
+    invariant spare == room - total_amount(packed) and 0 <= spare <= room
+    invariant is_permutation(packed + left_out, ranked[..at])
+    invariant every i, done in packed {
+      every j in 0..i { packed[j].unit_value >= done.unit_value }
+    }
+
+    invariant every done in packed {
+      every j in at..ranked.size { done.unit_value >= ranked[j].unit_value }
+    }
+
+    invariant every done in left_out {
+      every j in at..ranked.size { done.unit_value >= ranked[j].unit_value }
+    }
+
+    invariant every done in left_out { left_out[0].unit_value >= done.unit_value }
+    invariant every done in packed {
+      every other in left_out { done.unit_value >= other.unit_value }
+    }
+
     is_outranked = left_out.first() is some(first) and first.unit_value > item.unit_value
     if item.amount <= spare and not is_outranked {
       packed.push(item)
@@ -145,6 +221,7 @@ fn choose_greedily(items: [Item], room: Int) -> Undecided {
 
   // Among items of equal unit value, the small ones come up first, since they fill gaps best.
   left_out.sort_by(item => (item.unit_value, -item.amount))
+  proof order_is_ignored(packed + left_out, items, room)
   Undecided {
     packed,
     packed_amount: room - spare,
@@ -155,13 +232,19 @@ fn choose_greedily(items: [Item], room: Int) -> Undecided {
 
 // Returns a value that this packing can't exceed, whatever is done with the undecided items.
 fn Undecided.ceiling(self, packing: Packing) -> i128 {
+  claim not @reaches(packing.spare, packing.value, result + 1)
+
   if packing.spare < -@packed_amount { return 0 }  // It can never be made to fit.
   next = if packing.spare >= 0 { @left_out.last() } else { @packed.last() }
+  proof bound_by_price(@packed, @left_out, next?.unit_value else 0, packing.spare + @packed_amount)
   packing.value + packing.spare * (next?.unit_value else 0)
 }
 
 // Picks an item to put in or take out, and returns what that would add to a packing.
 fn Undecided.next_change(edit self, prefers_adding: Bool) -> Packing? {
+  claim (result is none) == (old @packed.size + old @left_out.size == 0)
+  claim if result is some(change) { is_decision(old self, self, change) }
+
   if @should_add(prefers_adding) and @left_out.pop() is some(item) {
     return Packing { spare: -item.amount, value: item.amount * item.unit_value }
   }
@@ -183,10 +266,19 @@ fn Undecided.should_add(self, prefers_adding: Bool) -> Bool {
 // Merges the packings with their changed versions. They're ordered from the most to spare to the
 // least, and one is dropped unless it's worth more than all those before it.
 fn with_and_without(packings: [Packing], change: Packing) -> List<Packing> {
+  proved require is_ordered(packings)
+
+  claim is_ordered(result) and is_merge(result, packings, change)
+
   var merged = List<Packing>(), next = 0
-  for packing in packings {
+  for at, packing in packings {
+    invariant is_merged_so_far(merged, packings, change, next, at)
+
     changed = Packing { spare: packing.spare + change.spare, value: packing.value + change.value }
     while next < packings.size and packings[next].spare >= changed.spare {
+      invariant is_merged_so_far(merged, packings, change, next, at)
+      decreases packings.size - next
+
       add_if_better(edit merged, packings[next])
       next += 1
     }
@@ -194,11 +286,26 @@ fn with_and_without(packings: [Packing], change: Packing) -> List<Packing> {
     add_if_better(edit merged, changed)
   }
 
-  for packing in packings[next..] { add_if_better(edit merged, packing) }
+  for at, packing in packings[next..] {
+    invariant is_merged_so_far(merged, packings, change, next + at, packings.size)
+
+    add_if_better(edit merged, packing)
+  }
+
   merged
 }
 
 fn add_if_better(edit packings: List<Packing>, packing: Packing) {
+  proved require is_ordered(packings) and every other in packings { other.spare >= packing.spare }
+
+  claim is_ordered(packings) and covers(packings, packing.spare, packing.value)
+  claim every kept in packings { kept == packing or (old packings).has(kept) }
+  claim every spare: i128 {
+    every value: i128 {
+      if covers(old packings, spare, value) { covers(packings, spare, value) }
+    }
+  }
+
   if packings.last() is some(last) {
     if packing.value <= last.value { return }
     if packing.spare == last.spare { _ = packings.pop() }

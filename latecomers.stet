@@ -5,6 +5,8 @@
 
 pub module
 
+part proofs/planner
+
 import json { Json }
 import ./hindsight { Item }
 import ./nudge { Demand, Level, Pace }
@@ -273,6 +275,7 @@ pub fn Planner.close_period(edit self) -> Report {
     if request.is_accepted { request.amount * @values[request.class] } else { 0 }
   })
 
+  claim result.lost.includes(best_choice(old @requests, @values, @capacity) - result.earned)
   claim match result.lost {
     :exactly(value) => value >= 0
     :between(low, high) => 0 <= low < high
@@ -290,6 +293,7 @@ pub fn Planner.close_period(edit self) -> Report {
     if request.is_accepted { request.amount * @values[request.class] } else { 0 }
   })
 
+  proof no_choice_beats_the_best(@requests, @values, @capacity)
   lost = @loss(earned)
   levels = @nudged_levels()
   @reserves = levels.map(level => level.reserve)
@@ -301,9 +305,14 @@ pub fn Planner.close_period(edit self) -> Report {
 }
 
 fn Planner.loss(self, earned: Int) -> Loss {
-  items = @requests
-    .filter(request => 1 <= request.amount <= @capacity)
-    .map(request => Item { amount: request.amount, unit_value: @values[request.class] })
+  proved require earned <= best_choice(@requests, @values, @capacity)
+
+  claim result.includes(best_choice(@requests, @values, @capacity) - earned)
+
+  usable = @requests.filter(request => 1 <= request.amount <= @capacity)
+  items = usable.map(request => Item { amount: request.amount, unit_value: @values[request.class] })
+  proof only_usable_requests_count(@requests, @values, @capacity, @capacity)
+  proof items_stand_for_requests(items, usable, @values, @capacity)
   best = hindsight.best_value(items, @capacity, earned, @hindsight_steps)
   if best.low == best.high { return :exactly(best.low - earned) }
   :between(best.low - earned, best.high - earned)
@@ -476,12 +485,27 @@ pub proof fn reserve_that_was_too_large_falls(planner: Planner, i: Int) {
     or fall * planner.divisor * upper >= planner.capacity * lower * nudge.ticks_per_unit
 }
 
-proof fn served_is_worth_at_least(planner: Planner, last: Int) {
-  require 0 <= last < planner.values.size
+// Whichever of the requests are marked as accepted, they earn no more than `best_choice` if they
+// fit.
+pub proof fn no_choice_beats_the_best(requests: [Request], values: [Int], room: Int) {
+  require accepted_from(requests, 0) <= room
+  require every request in requests { request.class < values.size }
 
-  claim planner.served_value(last) >= planner.served(last) * planner.values[last]
+  claim requests.sum(request => if request.is_accepted {
+    request.amount * values[request.class]
+  } else {
+    0
+  }) <= best_choice(requests, values, room)
 
-  if last > 0 { served_is_worth_at_least(planner, last - 1) }
+  if requests.last() is some(last) {
+    others = requests[..requests.size - 1]
+    prove accepted_from(others, 0) >= 0
+    no_choice_beats_the_best(
+      others,
+      values,
+      if last.is_accepted { room - last.amount } else { room },
+    )
+  }
 }
 
 // The claims above are written in terms of these definitions.
@@ -500,6 +524,23 @@ pub spec fn accepted_from(requests: [Request], class: Int) -> Int {
   } else {
     0
   })
+}
+
+// The most that whole requests could earn in this much room, by trying each one both in and out.
+pub spec fn best_choice(requests: [Request], values: [Int], room: Int) -> Int {
+  last = requests.last() else return 0
+  others = requests[..requests.size - 1]
+  without = best_choice(others, values, room)
+  if last.amount > room { return without }
+  value = last.amount * (values.get(last.class) else 0)
+  max(without, best_choice(others, values, room - last.amount) + value)
+}
+
+pub spec fn Loss.includes(self, loss: Int) -> Bool {
+  match self {
+    :exactly(value) => loss == value
+    :between(low, high) => low <= loss <= high
+  }
 }
 
 // The total that classes 0 to `last` asked for, in requests that the capacity could hold.

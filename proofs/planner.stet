@@ -1,0 +1,38 @@
+part of latecomers
+
+proof fn served_is_worth_at_least(planner: Planner, last: Int) {
+  require 0 <= last < planner.values.size
+
+  claim planner.served_value(last) >= planner.served(last) * planner.values[last]
+
+  if last > 0 { served_is_worth_at_least(planner, last - 1) }
+}
+
+// A request for nothing, or for more than the capacity, adds nothing to the best choice.
+proof fn only_usable_requests_count(requests: [Request], values: [Int], capacity: Int, room: Int) {
+  require room <= capacity
+
+  claim best_choice(requests.filter(request => 1 <= request.amount <= capacity), values, room)
+    == best_choice(requests, values, room)
+
+  if requests.last() is some(last) {
+    others = requests[..requests.size - 1]
+    only_usable_requests_count(others, values, capacity, room)
+    only_usable_requests_count(others, values, capacity, room - last.amount)
+  }
+}
+
+proof fn items_stand_for_requests(items: [Item], requests: [Request], values: [Int], room: Int) {
+  require items.size == requests.size
+  require every i, request in requests {
+    items[i].amount == request.amount and values.get(request.class) == items[i].unit_value
+  }
+
+  claim hindsight.best_of(items, room) == best_choice(requests, values, room)
+
+  if requests.last() is some(last) {
+    rest = requests.size - 1
+    items_stand_for_requests(items[..rest], requests[..rest], values, room)
+    items_stand_for_requests(items[..rest], requests[..rest], values, room - last.amount)
+  }
+}
