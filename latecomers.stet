@@ -5,6 +5,9 @@
 
 pub module
 
+must terminate
+must be proved
+
 part proofs/planner
 
 import json { Json }
@@ -124,6 +127,7 @@ pub type Planner {
 }
   claim @carries.size == @reserves.size and 1 <= @divisor <= @steadiness
   claim is_ranked(@values) and @reserves.size == @values.size - 1
+  claim @capacity >= 0 and @capacity * @values[0] <= Int.max_value() and @hindsight_steps >= 0
   claim is_nested(@reserves, @capacity)
   claim every request in @requests { request.class < @values.size }
 
@@ -217,6 +221,8 @@ pub fn Planner.new(capacity: Int, values: [Int], options: Options = Options {}) 
 }
 
 fn full_allowances(capacity: Int, reserves: [Int]) -> List<Int> {
+  proved require is_nested(reserves, capacity)
+
   List.filled_by(reserves.size + 1, class => {
     if class == 0 { capacity } else { capacity - reserves[class - 1] }
   })
@@ -289,6 +295,8 @@ pub fn Planner.close_period(edit self) -> Report {
   // It does move, and by just this much.
   claim every i in 0..@reserves.size { @ticks(i) == (old self).next_ticks(i) }
 
+  proof earnings_are_limited(@requests, @values)
+  prove accepted_from(@requests, 0) * @values[0] <= @capacity * @values[0]
   earned = @requests.sum(request => {
     if request.is_accepted { request.amount * @values[request.class] } else { 0 }
   })
@@ -305,7 +313,7 @@ pub fn Planner.close_period(edit self) -> Report {
 }
 
 fn Planner.loss(self, earned: Int) -> Loss {
-  proved require earned <= best_choice(@requests, @values, @capacity)
+  proved require 0 <= earned <= best_choice(@requests, @values, @capacity)
 
   claim result.includes(best_choice(@requests, @values, @capacity) - earned)
 
@@ -334,6 +342,7 @@ fn Planner.nudged_levels(self) -> List<Level> {
     invariant levels.size == i
     invariant demand.amount == min(demand_above(@requests, i - 1, @capacity), @capacity)
     invariant demand.amount >= 0
+    invariant demand.amount * @values[i] <= demand.value <= demand.amount * @values[0]
     invariant demand.amount == @served(i - 1) and demand.value == @served_value(i - 1)
     invariant every j, done in levels { done.ticks() == @next_ticks(j) }
     invariant every j, done in levels {
@@ -345,7 +354,13 @@ fn Planner.nudged_levels(self) -> List<Level> {
     }
 
     amount = min(asked[i], @capacity - demand.amount)
+    prove amount * @values[i] <= amount * @values[0]
+    prove (demand.amount + amount) * @values[0] <= @capacity * @values[0]
     demand = Demand { amount: demand.amount + amount, value: demand.value + amount * @values[i] }
+    prove demand.amount * @values[i + 1] <= demand.amount * @values[i]
+    prove demand.value * @capacity <= demand.amount * (@capacity * @values[0])
+    prove demand.amount * (@capacity * @values[0]) <= demand.amount * Int.max_value()
+    prove @values[i + 1] * @capacity <= @capacity * @values[0]
     before = Level { reserve, carry: @carries[i] }
     level = nudge.toward(before, demand, @values[i], @values[i + 1], pace)
     prove before.ticks() == @ticks(i)

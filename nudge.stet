@@ -9,6 +9,7 @@
 // A nudge is often less than a unit, so reserves are tracked in millionths.
 pub const ticks_per_unit = 1_000_000
 const half_unit = ticks_per_unit / 2
+const max_ticks = i128(Int.max_value()) * ticks_per_unit
 
 // The ticks that were rounded away to make a reserve a whole number.
 pub type Carry = Int where -half_unit <= it < half_unit
@@ -30,6 +31,12 @@ pub fn toward(
   pace: Pace,
 ) -> Level {
   require upper_value >= 1 and lower_value >= 1
+  proved require 0 <= level.reserve and 0 <= demand.amount
+  proved require demand.value >= demand.amount * lower_value
+
+  // A whole capacity, sold at the demand's mean value or the lower one, fits in an Int.
+  proved require demand.value * pace.capacity <= demand.amount * Int.max_value()
+  proved require lower_value * pace.capacity <= Int.max_value()
 
   claim min(level.reserve, demand.amount) <= result.reserve <= max(level.reserve, demand.amount)
   claim result.ticks()
@@ -43,6 +50,11 @@ pub fn toward(
   // safe.
   if target > from and demand.amount > 0 {
     mean_value = i128(demand.value) * ticks_per_unit / demand.amount
+    prove mean_value >= cost
+    prove mean_value * demand.amount * pace.capacity
+      <= demand.value * ticks_per_unit * pace.capacity
+    prove mean_value * pace.capacity * demand.amount <= max_ticks * demand.amount
+    prove mean_value * pace.capacity <= max_ticks
     rounded(min(from + distance(mean_value - cost, upper_value, pace), target))
   } else {
     rounded(max(from - distance(cost, upper_value, pace), target))
@@ -54,7 +66,9 @@ pub fn toward(
 // It's rounded up, so that no ratio of values is too small to move a reserve.
 fn distance(pull: i128, upper_value: Int, pace: Pace) -> i128 {
   require pull >= 0 and upper_value >= 1
+  proved require pull * pace.capacity <= max_ticks
 
+  claim result <= max_ticks
   claim result >= 0 and result == step(pull, upper_value, pace)
 
   scale = i128(upper_value) * pace.divisor
@@ -62,6 +76,8 @@ fn distance(pull: i128, upper_value: Int, pace: Pace) -> i128 {
 }
 
 fn rounded(ticks: i128) -> Level {
+  proved require -half_unit <= ticks < max_ticks + half_unit
+
   claim result.ticks() == ticks
 
   reserve = (ticks + half_unit).floor_div(ticks_per_unit)

@@ -36,3 +36,19 @@ proof fn items_stand_for_requests(items: [Item], requests: [Request], values: [I
     items_stand_for_requests(items[..rest], requests[..rest], values, room - last.amount)
   }
 }
+
+proof fn earnings_are_limited(requests: [Request], values: [Int]) {
+  require values.size > 0 and is_ranked(values)
+  require every request in requests { request.class < values.size }
+
+  claim 0
+    <= requests.sum(request => {
+      if request.is_accepted { request.amount * values[request.class] } else { 0 }
+    })
+    <= accepted_from(requests, 0) * values[0]
+
+  if requests.last() is some(last) {
+    earnings_are_limited(requests[..requests.size - 1], values)
+    prove 0 <= last.amount * values[last.class] <= last.amount * values[0]
+  }
+}
