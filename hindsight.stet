@@ -5,7 +5,7 @@
 // packings that might still beat the best so far, and usually runs out of those within a few items
 // (Pisinger's expanding core).
 
-part proofs/knapsack, proofs/search
+part proofs/knapsack, proofs/search, proofs/ranges
 
 pub data Item { amount: Int, unit_value: Int } where amount >= 1 and unit_value >= 1
 
@@ -14,7 +14,8 @@ pub data Bounds { low: Int, high: Int }
 
 // While there are items left to take out, a packing may be overfull, with less than 0 to spare.
 // Its value may then be too large for an Int.
-data Packing { spare: i128, value: i128 }
+type Packing { spare: i128, value: i128 }
+  claim @spare <= Int.max_value() and -(1 << 126) <= @value <= 1 << 126
 
 // The items that haven't been reconsidered yet. The next to consider is at the end of each list.
 // `margin` is the highest unit value that the greedy choice left out.
@@ -30,18 +31,24 @@ type Undecided { packed: List<Item>, packed_amount: Int, left_out: List<Item>, m
     item.unit_value <= @margin and every j in 0..i { @left_out[j].unit_value <= item.unit_value }
   }
 
-// `known` is the value of some choice that fits, and a step is one packing that's looked at. No
-// item may be larger than the capacity, and the capacity times any unit value has to fit in an Int.
+// `known` is the value of some choice that fits, and a step is one packing that's looked at.
 pub fn best_value(items: [Item], capacity: Int, known: Int, max_steps: Int) -> Bounds {
   spec answer = best_of(items, capacity)
 
   proved require capacity >= 0 and known <= best_of(items, capacity)
+  proved require every item in items { capacity * item.unit_value <= Int.max_value() }
 
   claim known <= result.low <= answer <= result.high
   claim terminates
 
   room = usable_room(items, capacity)
+  spec top = Int.max_value() / max(room, 1)
+  prove every item in items { item.unit_value <= top } by {
+    prove room * item.unit_value <= capacity * item.unit_value
+  }
+
   var undecided = choose_greedily(bundled(items, room), room)
+  proof greedy_choice_is_in_range(undecided, room, top)
   greedy_value = undecided.packed.sum(item => item.amount * item.unit_value)
   var packings: List<Packing> = [
     Packing { spare: room - undecided.packed_amount, value: greedy_value },
@@ -54,38 +61,23 @@ pub fn best_value(items: [Item], capacity: Int, known: Int, max_steps: Int) -> B
     invariant known <= best <= answer and best >= 0
     invariant not undecided.any_reaches(packings, answer + 1)
     invariant best == answer or undecided.any_reaches(packings, answer)
-    invariant is_ordered(packings)
+    invariant is_ordered(packings) and undecided.is_in_range(packings, room)
     decreases undecided.packed.size + undecided.left_out.size
 
-    spec best_before = best
-    for at, packing in packings {
-      invariant known <= best <= answer and best >= 0
-      invariant best >= best_before
-
-      proof if packing.spare >= 0 {
-        everything_fits(
-          undecided.packed,
-          undecided.left_out,
-          packing.spare + undecided.packed_amount,
-        )
-        prove undecided.reaches(packing.spare, packing.value, packing.value)
-        prove not undecided.reaches(packing.spare, packing.value, answer + 1)
-      }
-
-      if packing.spare >= 0 and packing.value > best { best = Int(packing.value) }
-    }
-
+    proof fitting_packings_are_choices(undecided, packings, room, answer)
+    best = highest_that_fits(packings, best)
+    proof numbers_are_small(undecided, packings, room)
     spec all = packings
-    packings.retain(packing => undecided.ceiling(packing) > best)
-    prove best == answer or undecided.any_reaches(packings, answer)
-    prove not undecided.any_reaches(packings, answer + 1)
-    prove is_ordered(packings)
+    undecided.drop_hopeless(edit packings, best)
+    proof dropping_keeps_goal(undecided, all, packings, best, answer)
+    prove undecided.is_in_range(packings, room)
+    prove every packing in packings { undecided.can_fit(packing) and is_small(packing) }
     if packings.is_empty() { return Bounds { low: best, high: best } }
     if steps_left < packings.size {
       var high = best
       for at, packing in packings {
         invariant high >= best
-          and (high >= answer or not undecided.any_reaches(packings[..at], answer))
+        invariant high >= answer or not undecided.any_reaches(packings[..at], answer)
 
         high = max(high, Int(undecided.ceiling(packing)))
       }
@@ -94,15 +86,34 @@ pub fn best_value(items: [Item], capacity: Int, known: Int, max_steps: Int) -> B
     }
 
     // With nothing undecided, no ceiling is above the best, so the search has already ended.
+    prove undecided.bound(packings[0]) > best
     spec before = undecided
     spec kept = packings
-    change = undecided.next_change(is_adding) else panic("a packing outlasted the items")
+    change = undecided.next_change(is_adding) else never
+    prove change.spare <= before.packed_amount
     steps_left -= packings.size
     packings = with_and_without(packings, change)
     proof deciding_keeps_goal(before, undecided, change, kept, packings, answer)
     proof deciding_keeps_goal(before, undecided, change, kept, packings, answer + 1)
+    proof deciding_keeps_range(before, undecided, change, kept, packings, room)
     is_adding = not is_adding
   }
+}
+
+// Returns the highest value of a packing that isn't overfull, or `best` if that's higher.
+fn highest_that_fits(packings: [Packing], best: Int) -> Int {
+  proved require every packing in packings { packing.spare < 0 or packing.value <= Int.max_value() }
+
+  claim result >= best
+    and every packing in packings { packing.spare < 0 or packing.value <= result }
+  claim result == best or any packing in packings { packing.spare >= 0 and packing.value == result }
+
+  var highest = best
+  for packing in packings {
+    if packing.spare >= 0 and packing.value > highest { highest = Int(packing.value) }
+  }
+
+  highest
 }
 
 // If every amount is a multiple of some number, the odd end of the capacity can't be filled. The
@@ -137,6 +148,7 @@ fn bundled(items: [Item], room: Int) -> List<Item> {
   proved require room >= 0
 
   claim best_of(result, room) == best_of(items, room)
+  claim every bundle in result { items.any(item => item.unit_value == bundle.unit_value) }
 
   var counts = Map<Item, Int>(), bundles = List<Item>()
   for at, item in items {
@@ -149,6 +161,7 @@ fn bundled(items: [Item], room: Int) -> List<Item> {
   spec var done = items[..0]
   for item, count in counts {
     invariant are_equivalent(bundles, done, room)
+    invariant every bundle in bundles { items.any(other => other.unit_value == bundle.unit_value) }
     invariant every other: Item {
       done.count_of(other) == if _rest.has(other) { 0 } else { items.count_of(other) }
     }
@@ -158,6 +171,10 @@ fn bundled(items: [Item], room: Int) -> List<Item> {
     while left > 0 {
       invariant 0 <= left <= wanted and 1 <= size <= wanted - left + 1
       invariant are_equivalent(bundles, with_copies(done, item, wanted - left), room)
+      invariant every done_bundle in bundles {
+        items.any(other => other.unit_value == done_bundle.unit_value)
+      }
+
       decreases left
 
       taken = min(size, left)
@@ -181,7 +198,8 @@ fn bundled(items: [Item], room: Int) -> List<Item> {
 fn choose_greedily(items: [Item], room: Int) -> Undecided {
   proved require room >= 0
 
-  claim result.packed_amount <= room
+  claim result.packed_amount <= room and is_permutation(result.packed + result.left_out, items)
+  claim result.margin == (result.left_out.last()?.unit_value else 0)
   claim best_of(result.packed + result.left_out, room) == best_of(items, room)
 
   var packed = List<Item>(), left_out = List<Item>(), spare = room
@@ -232,18 +250,51 @@ fn choose_greedily(items: [Item], room: Int) -> Undecided {
 
 // Returns a value that this packing can't exceed, whatever is done with the undecided items.
 fn Undecided.ceiling(self, packing: Packing) -> i128 {
-  claim not @reaches(packing.spare, packing.value, result + 1)
+  claim result == @bound(packing) and not @reaches(packing.spare, packing.value, result + 1)
+  claim if @can_fit(packing) {
+    result <= packing.value + packing.spare * @margin
+  } else {
+    result == 0
+  }
 
+  proof bound_is_safe(self, packing)
   if packing.spare < -@packed_amount { return 0 }  // It can never be made to fit.
   next = if packing.spare >= 0 { @left_out.last() } else { @packed.last() }
-  proof bound_by_price(@packed, @left_out, next?.unit_value else 0, packing.spare + @packed_amount)
-  packing.value + packing.spare * (next?.unit_value else 0)
+  price = next?.unit_value else 0
+  prove 0 <= price <= Int.max_value() and -Int.max_value() <= packing.spare <= Int.max_value()
+  prove -Int.max_value() * price <= packing.spare * price <= Int.max_value() * price
+  packing.value + packing.spare * price
+}
+
+// Keeps only the packings that might still beat `best`.
+fn Undecided.drop_hopeless(self, edit packings: List<Packing>, best: Int) {
+  proved require is_ordered(packings) and best >= 0
+
+  claim is_ordered(packings)
+  claim every packing in packings {
+    (old packings).has(packing) and @can_fit(packing) and @bound(packing) > best
+  }
+
+  claim every packing in old packings {
+    packings.has(packing) or not @reaches(packing.spare, packing.value, best + 1)
+  }
+
+  spec all = packings
+  packings.retain(packing => @ceiling(packing) > best)
+  prove packings == all.filter(packing => @bound(packing) > best)
+  proof filtering_keeps_order(self, all, best)
+  prove every packing in all {
+    not @reaches(packing.spare, packing.value, @bound(packing) + 1)
+  } by {
+    bound_is_safe(self, packing)
+  }
 }
 
 // Picks an item to put in or take out, and returns what that would add to a packing.
 fn Undecided.next_change(edit self, prefers_adding: Bool) -> Packing? {
   claim (result is none) == (old @packed.size + old @left_out.size == 0)
-  claim if result is some(change) { is_decision(old self, self, change) }
+  claim if result is some(change) { is_decision(old self, self, change) and is_one_item(change) }
+  claim @margin == old @margin
 
   if @should_add(prefers_adding) and @left_out.pop() is some(item) {
     return Packing { spare: -item.amount, value: item.amount * item.unit_value }
@@ -266,7 +317,10 @@ fn Undecided.should_add(self, prefers_adding: Bool) -> Bool {
 // Merges the packings with their changed versions. They're ordered from the most to spare to the
 // least, and one is dropped unless it's worth more than all those before it.
 fn with_and_without(packings: [Packing], change: Packing) -> List<Packing> {
-  proved require is_ordered(packings)
+  proved require is_ordered(packings) and is_one_item(change)
+  proved require every packing in packings {
+    is_small(packing) and packing.spare + change.spare <= Int.max_value()
+  }
 
   claim is_ordered(result) and is_merge(result, packings, change)
 

@@ -5,6 +5,7 @@
 
 pub module
 
+must not panic
 must terminate
 must be proved
 
@@ -319,6 +320,11 @@ fn Planner.loss(self, earned: Int) -> Loss {
 
   usable = @requests.filter(request => 1 <= request.amount <= @capacity)
   items = usable.map(request => Item { amount: request.amount, unit_value: @values[request.class] })
+  prove every item in items { @capacity * item.unit_value <= Int.max_value() } by {
+    prove item.unit_value <= @values[0]
+    prove @capacity * item.unit_value <= @capacity * @values[0]
+  }
+
   proof only_usable_requests_count(@requests, @values, @capacity, @capacity)
   proof items_stand_for_requests(items, usable, @values, @capacity)
   best = hindsight.best_value(items, @capacity, earned, @hindsight_steps)

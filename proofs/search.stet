@@ -225,3 +225,81 @@ proof fn deciding_keeps_goal(
     deciding_splits(before, after, change, packing.spare, packing.value, goal)
   }
 }
+
+proof fn fitting_packings_are_choices(
+  undecided: Undecided,
+  packings: [Packing],
+  room: Int,
+  answer: Int,
+) {
+  require not undecided.any_reaches(packings, answer + 1) and undecided.is_in_range(packings, room)
+
+  claim every packing in packings {
+    if packing.spare >= 0 { packing.value <= answer and packing.value <= Int.max_value() }
+  } by {
+    everything_fits(undecided.packed, undecided.left_out, packing.spare + undecided.packed_amount)
+    prove not undecided.reaches(packing.spare, packing.value, answer + 1)
+    prove packing.spare * undecided.margin >= 0
+  }
+}
+
+proof fn dropping_keeps_goal(
+  undecided: Undecided,
+  packings: [Packing],
+  kept: [Packing],
+  best: Int,
+  answer: Int,
+) {
+  require every packing in kept { packings.has(packing) }
+  require every packing in packings {
+    kept.has(packing) or not undecided.reaches(packing.spare, packing.value, best + 1)
+  }
+
+  claim if best < answer and undecided.any_reaches(packings, answer) {
+    undecided.any_reaches(kept, answer)
+  }
+
+  claim if undecided.any_reaches(kept, answer + 1) { undecided.any_reaches(packings, answer + 1) }
+
+  prove every packing in packings {
+    if best < answer and undecided.reaches(packing.spare, packing.value, answer) {
+      kept.has(packing)
+    }
+  }
+}
+
+// What `ceiling` returns, in arithmetic that can't overflow.
+spec fn Undecided.bound(self, packing: Packing) -> Int {
+  if @can_fit(packing) { packing.value + packing.spare * @price(packing) } else { 0 }
+}
+
+spec fn Undecided.price(self, packing: Packing) -> Int {
+  if packing.spare >= 0 {
+    @left_out.last()?.unit_value else 0
+  } else {
+    @packed.last()?.unit_value else 0
+  }
+}
+
+proof fn bound_is_safe(undecided: Undecided, packing: Packing) {
+  claim not undecided.reaches(packing.spare, packing.value, undecided.bound(packing) + 1)
+
+  if undecided.can_fit(packing) {
+    room = packing.spare + undecided.packed_amount
+    bound_by_price(undecided.packed, undecided.left_out, undecided.price(packing), room)
+  }
+}
+
+proof fn filtering_keeps_order(undecided: Undecided, packings: [Packing], best: Int) {
+  require is_ordered(packings)
+
+  claim is_ordered(packings.filter(packing => undecided.bound(packing) > best))
+
+  if packings.last() is some(last) {
+    others = packings[..packings.size - 1]
+    filtering_keeps_order(undecided, others, best)
+    prove every packing in others.filter(packing => undecided.bound(packing) > best) {
+      packing.spare > last.spare
+    }
+  }
+}

@@ -1,0 +1,89 @@
+// Why the numbers in the search never overflow.
+
+part of hindsight
+
+spec fn Undecided.can_fit(self, packing: Packing) -> Bool { packing.spare + @packed_amount >= 0 }
+
+// With its spare room priced at the margin, no packing is worth more than the greedy choice was,
+// and that fits in an Int.
+spec fn Undecided.is_in_range(self, packings: [Packing], room: Int) -> Bool {
+  @packed_amount <= room <= Int.max_value()
+    and room * @margin <= Int.max_value()
+    and every packing in packings {
+      packing.spare + @packed_amount <= room
+        and packing.value >= total_value(@packed)
+        and packing.value + packing.spare * @margin <= Int.max_value()
+    }
+}
+
+spec fn is_small(packing: Packing) -> Bool {
+  -Int.max_value() <= packing.spare <= Int.max_value() and 0 <= packing.value <= 2 * Int.max_value()
+}
+
+spec fn is_one_item(change: Packing) -> Bool {
+  change.spare >= -Int.max_value() and change.value <= Int.max_value() * Int.max_value()
+}
+
+proof fn value_is_limited(items: [Item], top: Int) {
+  require every item in items { item.unit_value <= top }
+
+  claim total_value(items) <= total_amount(items) * top
+
+  if items.last() is some(last) {
+    value_is_limited(items[..items.size - 1], top)
+    prove last.amount * last.unit_value <= last.amount * top
+  }
+}
+
+proof fn greedy_choice_is_in_range(undecided: Undecided, room: Int, top: Int) {
+  require undecided.packed_amount <= room and room * top <= Int.max_value()
+  require undecided.margin <= top and every item in undecided.packed { item.unit_value <= top }
+
+  spec spare = room - undecided.packed_amount
+
+  claim room * undecided.margin <= Int.max_value()
+  claim total_value(undecided.packed) + spare * undecided.margin <= Int.max_value()
+  claim 0 <= total_value(undecided.packed) <= Int.max_value()
+  claim every item in undecided.packed { 0 <= item.amount * item.unit_value <= Int.max_value() }
+
+  value_is_limited(undecided.packed, top)
+  prove room * undecided.margin <= room * top
+  prove 0 <= spare * undecided.margin <= spare * top
+}
+
+proof fn numbers_are_small(undecided: Undecided, packings: [Packing], room: Int) {
+  require undecided.is_in_range(packings, room)
+
+  claim every packing in packings {
+    if undecided.can_fit(packing) { is_small(packing) }
+  } by {
+    prove total_value(undecided.packed) >= 0
+    prove -packing.spare * undecided.margin <= room * undecided.margin
+  }
+}
+
+proof fn deciding_keeps_range(
+  before: Undecided,
+  after: Undecided,
+  change: Packing,
+  packings: [Packing],
+  merged: [Packing],
+  room: Int,
+) {
+  require is_decision(before, after, change) and after.margin == before.margin
+  require is_merge(merged, packings, change) and before.is_in_range(packings, room)
+
+  claim after.is_in_range(merged, room)
+
+  if change.spare < 0 {
+    item = before.left_out[before.left_out.size - 1]
+    prove 0 <= item.amount * item.unit_value <= item.amount * before.margin
+  } else {
+    item = before.packed[before.packed.size - 1]
+    prove item.amount * item.unit_value >= item.amount * before.margin
+    prove before.packed_amount == after.packed_amount + item.amount
+    prove total_value(before.packed) == total_value(after.packed) + item.amount * item.unit_value
+  }
+
+  prove change.value + change.spare * before.margin <= 0
+}
