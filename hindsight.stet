@@ -296,6 +296,9 @@ fn Undecided.next_change(edit self, prefers_adding: Bool) -> Packing? {
   claim if result is some(change) { is_decision(old self, self, change) and is_one_item(change) }
   claim @margin == old @margin
 
+  // This one is kept short, so that `stet add` can see from it that the search ends.
+  claim result is none or @packed.size + @left_out.size < old @packed.size + old @left_out.size
+
   if @should_add(prefers_adding) and @left_out.pop() is some(item) {
     return Packing { spare: -item.amount, value: item.amount * item.unit_value }
   }

@@ -76,7 +76,7 @@ fn distance(pull: i128, upper_value: Int, pace: Pace) -> i128 {
 }
 
 fn rounded(ticks: i128) -> Level {
-  proved require -half_unit <= ticks < max_ticks + half_unit
+  require -half_unit <= ticks < max_ticks + half_unit
 
   claim result.ticks() == ticks
 
