@@ -39,6 +39,7 @@ pub fn best_value(items: [Item], capacity: Int, known: Int, max_steps: Int) -> B
   proved require every item in items { capacity * item.unit_value <= Int.max_value() }
 
   claim known <= result.low <= answer <= result.high
+  claim if max_steps >= items.size * (capacity + 1) { result.low == result.high }
   claim terminates
 
   room = usable_room(items, capacity)
@@ -54,6 +55,8 @@ pub fn best_value(items: [Item], capacity: Int, known: Int, max_steps: Int) -> B
     Packing { spare: room - undecided.packed_amount, value: greedy_value },
   ]
   var best = max(known, greedy_value), steps_left = max_steps, is_adding = true
+  prove undecided.size() <= items.size
+  prove undecided.size() * (room + 1) <= items.size * (capacity + 1)
   proof everything_fits(undecided.packed, undecided.left_out, room)
   prove undecided.reaches(packings[0].spare, packings[0].value, answer)
   loop {
@@ -62,6 +65,7 @@ pub fn best_value(items: [Item], capacity: Int, known: Int, max_steps: Int) -> B
     invariant not undecided.any_reaches(packings, answer + 1)
     invariant best == answer or undecided.any_reaches(packings, answer)
     invariant is_ordered(packings) and undecided.is_in_range(packings, room)
+    invariant max_steps < items.size * (capacity + 1) or steps_left >= undecided.size() * (room + 1)
     decreases undecided.packed.size + undecided.left_out.size
 
     proof fitting_packings_are_choices(undecided, packings, room, answer)
@@ -73,6 +77,10 @@ pub fn best_value(items: [Item], capacity: Int, known: Int, max_steps: Int) -> B
     prove undecided.is_in_range(packings, room)
     prove every packing in packings { undecided.can_fit(packing) and is_small(packing) }
     if packings.is_empty() { return Bounds { low: best, high: best } }
+
+    // With nothing undecided, no ceiling is above the best, so the search has already ended.
+    prove undecided.size() > 0 by { prove undecided.bound(packings[0]) > best }
+    proof packings_are_few(packings, -undecided.packed_amount, room - undecided.packed_amount)
     if steps_left < packings.size {
       var high = best
       for at, packing in packings {
@@ -85,11 +93,10 @@ pub fn best_value(items: [Item], capacity: Int, known: Int, max_steps: Int) -> B
       return Bounds { low: best, high }
     }
 
-    // With nothing undecided, no ceiling is above the best, so the search has already ended.
-    prove undecided.bound(packings[0]) > best
     spec before = undecided
     spec kept = packings
     change = undecided.next_change(is_adding) else never
+    prove undecided.size() == before.size() - 1
     prove change.spare <= before.packed_amount
     steps_left -= packings.size
     packings = with_and_without(packings, change)
@@ -147,7 +154,7 @@ fn usable_room(items: [Item], capacity: Int) -> Int {
 fn bundled(items: [Item], room: Int) -> List<Item> {
   proved require room >= 0
 
-  claim best_of(result, room) == best_of(items, room)
+  claim best_of(result, room) == best_of(items, room) and result.size <= items.size
   claim every bundle in result { items.any(item => item.unit_value == bundle.unit_value) }
 
   var counts = Map<Item, Int>(), bundles = List<Item>()
@@ -160,7 +167,7 @@ fn bundled(items: [Item], room: Int) -> List<Item> {
   // The items that the bundles so far stand for.
   spec var done = items[..0]
   for item, count in counts {
-    invariant are_equivalent(bundles, done, room)
+    invariant are_equivalent(bundles, done, room) and bundles.size <= done.size
     invariant every bundle in bundles { items.any(other => other.unit_value == bundle.unit_value) }
     invariant every other: Item {
       done.count_of(other) == if _rest.has(other) { 0 } else { items.count_of(other) }
@@ -175,6 +182,7 @@ fn bundled(items: [Item], room: Int) -> List<Item> {
         items.any(other => other.unit_value == done_bundle.unit_value)
       }
 
+      invariant bundles.size <= done.size + wanted - left
       decreases left
 
       taken = min(size, left)
@@ -190,6 +198,7 @@ fn bundled(items: [Item], room: Int) -> List<Item> {
   }
 
   proof order_is_ignored(done, items, room)
+  proof permutation_size(done, items)
   bundles
 }
 

@@ -285,7 +285,9 @@ pub fn Planner.close_period(edit self) -> Report {
   claim result.lost.includes(best_choice(old @requests, @values, @capacity) - result.earned)
   claim match result.lost {
     :exactly(value) => value >= 0
-    :between(low, high) => 0 <= low < high
+    :between(low, high) => {
+      0 <= low < high and @hindsight_steps < (old @requests).size * (@capacity + 1)
+    }
   }
 
   // A reserve can only move toward the demand above it, and never past it.
@@ -317,6 +319,7 @@ fn Planner.loss(self, earned: Int) -> Loss {
   proved require 0 <= earned <= best_choice(@requests, @values, @capacity)
 
   claim result.includes(best_choice(@requests, @values, @capacity) - earned)
+  claim result is :exactly(_) or @hindsight_steps < @requests.size * (@capacity + 1)
 
   usable = @requests.filter(request => 1 <= request.amount <= @capacity)
   items = usable.map(request => Item { amount: request.amount, unit_value: @values[request.class] })
@@ -325,6 +328,7 @@ fn Planner.loss(self, earned: Int) -> Loss {
     prove @capacity * item.unit_value <= @capacity * @values[0]
   }
 
+  prove items.size * (@capacity + 1) <= @requests.size * (@capacity + 1)
   proof only_usable_requests_count(@requests, @values, @capacity, @capacity)
   proof items_stand_for_requests(items, usable, @values, @capacity)
   best = hindsight.best_value(items, @capacity, earned, @hindsight_steps)

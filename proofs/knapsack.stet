@@ -82,6 +82,7 @@ spec fn are_equivalent(a: [Item], b: [Item], room: Int) -> Bool {
 }
 
 spec fn with_copies(items: [Item], item: Item, count: Int) -> [Item] {
+  claim result.size == items.size + max(count, 0)
   claim every other: Item {
     result.count_of(other) == items.count_of(other) + if other == item { max(count, 0) } else { 0 }
   }

@@ -6,6 +6,8 @@ spec fn total_amount(items: [Item]) -> Int { items.sum(item => item.amount) }
 
 spec fn total_value(items: [Item]) -> Int { items.sum(item => item.amount * item.unit_value) }
 
+spec fn Undecided.size(self) -> Int { @packed.size + @left_out.size }
+
 // Whether a packing can be made to fit and be worth `goal`, by changing only undecided items.
 spec fn Undecided.reaches(self, spare: Int, value: Int, goal: Int) -> Bool {
   room = spare + @packed_amount
@@ -301,5 +303,17 @@ proof fn filtering_keeps_order(undecided: Undecided, packings: [Packing], best: 
     prove every packing in others.filter(packing => undecided.bound(packing) > best) {
       packing.spare > last.spare
     }
+  }
+}
+
+// No two packings have the same amount to spare.
+proof fn packings_are_few(packings: [Packing], least: Int, most: Int) {
+  require is_ordered(packings) and least <= most + 1
+  require every packing in packings { least <= packing.spare <= most }
+
+  claim packings.size <= most - least + 1
+
+  if packings.last() is some(last) {
+    packings_are_few(packings[..packings.size - 1], last.spare + 1, most)
   }
 }
