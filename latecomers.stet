@@ -136,6 +136,12 @@ pub type Planner {
   claim accepted_from(@requests, 0) <= @capacity
   claim every i, reserve in @reserves { accepted_from(@requests, i + 1) <= @capacity - reserve }
 
+  // Each request was accepted just if there was room for it when it came.
+  claim every i, request in @requests {
+    request.is_accepted
+      == leaves_room(@requests[..i], @reserves, @capacity, request.class, request.amount)
+  }
+
   claim @allowances.size == @values.size
   claim every class, allowance in @allowances {
     allowance == @capacity - held_above(@reserves, class) - accepted_from(@requests, class)
@@ -439,6 +445,13 @@ pub Planner is StandIn {
 
   // The requests are decided again, so a damaged file can't bring back a period that's oversold.
   fn from_stand_in(take saved: Saved) -> Planner? {
+    // Nothing is lost or made up, and whatever a planner saved is loaded as that same planner.
+    claim if result is some(loaded) { loaded.stand_in() == saved }
+    claim every original: Planner {
+      if original.stand_in() == saved { result is some(loaded) and identical(loaded, original) }
+    }
+
+    spec whole = saved
     options = Options {
       starting_reserves: saved.reserves,
       steadiness: saved.steadiness,
@@ -449,13 +462,21 @@ pub Planner is StandIn {
     if saved.carries.size != fresh.reserves.size { return none }
     if not (1 <= saved.divisor <= fresh.steadiness) { return none }
     var planner = Planner { ..fresh, carries: saved.carries, divisor: saved.divisor }
-    for request in saved.requests {
+    for at, request in saved.requests {
+      invariant planner.stand_in() == Saved { ..whole, requests: whole.requests[..at] }
+
       decision = planner.request(request.class, request.amount) catch _ { return none }
       if (decision is :accepted) != request.is_accepted { return none }
     }
 
     planner
   }
+}
+
+// A planner that's saved as JSON is loaded as the same planner.
+pub proof fn saving_loses_nothing(planner: Planner) {
+  claim json.try_decode<Planner>(json.encode(planner)) is some(loaded)
+    and identical(loaded, planner)
 }
 
 // If a request would be accepted, the same request from a more valuable class would be too.
@@ -537,8 +558,18 @@ pub proof fn no_choice_beats_the_best(requests: [Request], values: [Int], room: 
 
 // Whether this amount fits in the capacity, and leaves each reserve above its class untouched.
 pub spec fn Planner.has_room(self, class: Int, amount: Int) -> Bool {
+  leaves_room(@requests, @reserves, @capacity, class, amount)
+}
+
+spec fn leaves_room(
+  earlier: [Request],
+  reserves: [Int],
+  capacity: Int,
+  class: Int,
+  amount: Int,
+) -> Bool {
   every upper in 0..class + 1 {
-    accepted_from(@requests, upper) + amount <= @capacity - held_above(@reserves, upper)
+    accepted_from(earlier, upper) + amount <= capacity - held_above(reserves, upper)
   }
 }
 
