@@ -131,16 +131,7 @@ fn usable_room(items: [Item], capacity: Int) -> Int {
   claim 0 <= result <= capacity and best_of(items, result) == best_of(items, capacity)
 
   var common = 0
-  for at, item in items {
-    invariant common >= 0 and (common == 0) == (at == 0)
-    invariant every j in 0..at { is_multiple(items[j].amount, common) }
-
-    spec before = common
-    common = common.gcd(item.amount)
-    prove every j in 0..at { is_multiple(items[j].amount, common) } by {
-      multiple_of_multiple(items[j].amount, before, common)
-    }
-  }
+  for item in items { common = common.gcd(item.amount) }
 
   proof if common > 0 {
     odd_end_is_unused(items, common, capacity / common, capacity % common)
@@ -213,23 +204,12 @@ fn choose_greedily(items: [Item], room: Int) -> Undecided {
 
   var packed = List<Item>(), left_out = List<Item>(), spare = room
   ranked = items.sorted_by(item => (-item.unit_value, -item.amount))
-  prove every i, item in ranked {
-    every j in 0..i { ranked[j].unit_value >= item.unit_value }
-  }
 
   for at, item in ranked {
     invariant spare == room - total_amount(packed) and 0 <= spare <= room
     invariant is_permutation(packed + left_out, ranked[..at])
     invariant every i, done in packed {
       every j in 0..i { packed[j].unit_value >= done.unit_value }
-    }
-
-    invariant every done in packed {
-      every j in at..ranked.size { done.unit_value >= ranked[j].unit_value }
-    }
-
-    invariant every done in left_out {
-      every j in at..ranked.size { done.unit_value >= ranked[j].unit_value }
     }
 
     invariant every done in left_out { left_out[0].unit_value >= done.unit_value }
@@ -288,15 +268,7 @@ fn Undecided.drop_hopeless(self, edit packings: List<Packing>, best: Int) {
     packings.has(packing) or not @reaches(packing.spare, packing.value, best + 1)
   }
 
-  spec all = packings
   packings.retain(packing => @ceiling(packing) > best)
-  prove packings == all.filter(packing => @bound(packing) > best)
-  proof filtering_keeps_order(self, all, best)
-  prove every packing in all {
-    not @reaches(packing.spare, packing.value, @bound(packing) + 1)
-  } by {
-    bound_is_safe(self, packing)
-  }
 }
 
 // Picks an item to put in or take out, and returns what that would add to a packing.

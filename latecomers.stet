@@ -334,7 +334,6 @@ fn Planner.loss(self, earned: Int) -> Loss {
     prove @capacity * item.unit_value <= @capacity * @values[0]
   }
 
-  prove items.size * (@capacity + 1) <= @requests.size * (@capacity + 1)
   proof only_usable_requests_count(@requests, @values, @capacity, @capacity)
   proof items_stand_for_requests(items, usable, @values, @capacity)
   best = hindsight.best_value(items, @capacity, earned, @hindsight_steps)
@@ -507,12 +506,8 @@ pub proof fn reserve_that_was_too_small_rises(planner: Planner, i: Int) {
   spec mean = planner.served_value(i) * nudge.ticks_per_unit / planner.served(i)
   spec pull = mean - lower * nudge.ticks_per_unit
   spec step = nudge.step(pull, upper, planner.pace())
-  prove mean >= upper * nudge.ticks_per_unit
   prove pull * planner.capacity >= planner.capacity * (upper - lower) * nudge.ticks_per_unit
   prove planner.next_ticks(i) >= planner.served(i) * nudge.ticks_per_unit or rise >= step
-  prove if rise >= step {
-    rise * planner.divisor * upper >= step * planner.divisor * upper
-  }
 }
 
 // If the demand above fell short of a reserve, a close lowers it. It goes to that demand, or to the
@@ -545,7 +540,6 @@ pub proof fn no_choice_beats_the_best(requests: [Request], values: [Int], room: 
 
   if requests.last() is some(last) {
     others = requests[..requests.size - 1]
-    prove accepted_from(others, 0) >= 0
     no_choice_beats_the_best(
       others,
       values,

@@ -50,11 +50,6 @@ pub fn toward(
   // safe.
   if target > from and demand.amount > 0 {
     mean_value = i128(demand.value) * ticks_per_unit / demand.amount
-    prove mean_value >= cost
-    prove mean_value * demand.amount * pace.capacity
-      <= demand.value * ticks_per_unit * pace.capacity
-    prove mean_value * pace.capacity * demand.amount <= max_ticks * demand.amount
-    prove mean_value * pace.capacity <= max_ticks
     rounded(min(from + distance(mean_value - cost, upper_value, pace), target))
   } else {
     rounded(max(from - distance(cost, upper_value, pace), target))

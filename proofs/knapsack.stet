@@ -10,24 +10,7 @@ proof fn item_can_go_last(before: [Item], item: Item, after: [Item], room: Int) 
     rest = after[..after.size - 1]
     item_can_go_last(before, item, rest, room)
     item_can_go_last(before, item, rest, room - last.amount)
-    prove before + [item] + after == before + [item] + rest + [last]
-    prove before + after == before + rest + [last]
-    one_more(before + [item] + rest, last, room)
-    one_more(before + after, item, room)
-    one_more(before + rest, last, room)
-    one_more(before + rest, last, room - item.amount)
-    one_more(before + rest, item, room)
-    one_more(before + rest, item, room - last.amount)
   }
-}
-
-proof fn one_more(items: [Item], item: Item, room: Int) {
-  claim best_of(items + [item], room)
-    == if item.amount > room {
-      best_of(items, room)
-    } else {
-      max(best_of(items, room), best_of(items, room - item.amount) + item.amount * item.unit_value)
-    }
 }
 
 proof fn order_is_ignored(a: [Item], b: [Item], room: Int) {
@@ -35,16 +18,11 @@ proof fn order_is_ignored(a: [Item], b: [Item], room: Int) {
 
   claim best_of(a, room) == best_of(b, room)
 
-  permutation_size(a, b)
   if a.last() is some(last) {
-    permutation_has_same_items(a, b)
     if b.find(last) is some(at) {
       rest = a[..a.size - 1]
       others = b[..at] + b[at + 1..]
-      prove b == b[..at] + [last] + b[at + 1..] and a == rest + [last]
-      prove is_permutation(rest, others)
       item_can_go_last(b[..at], last, b[at + 1..], room)
-      one_more(others, last, room)
       order_is_ignored(rest, others, room)
       order_is_ignored(rest, others, room - last.amount)
     }
@@ -53,14 +31,6 @@ proof fn order_is_ignored(a: [Item], b: [Item], room: Int) {
 
 spec fn is_multiple(n: Int, factor: Int) -> Bool { factor > 0 and n % factor == 0 }
 
-proof fn multiple_of_multiple(a: Int, b: Int, c: Int) {
-  require a >= 0 and is_multiple(a, b) and is_multiple(b, c)
-
-  claim is_multiple(a, c)
-
-  prove a == (a / b) * (b / c) * c
-}
-
 proof fn odd_end_is_unused(items: [Item], common: Int, count: Int, odd: Int) {
   require 0 <= odd < common and every item in items { is_multiple(item.amount, common) }
 
@@ -68,9 +38,6 @@ proof fn odd_end_is_unused(items: [Item], common: Int, count: Int, odd: Int) {
 
   if items.last() is some(last) {
     used = last.amount / common
-    prove last.amount == used * common
-    prove (last.amount > count * common + odd) == (used > count)
-    prove (last.amount > count * common) == (used > count)
     odd_end_is_unused(items[..items.size - 1], common, count, odd)
     odd_end_is_unused(items[..items.size - 1], common, count - used, odd)
   }
@@ -101,7 +68,6 @@ proof fn any_number_can_be_used(items: [Item], item: Item, count: Int, used: Int
   claim best_of(with_copies(items, item, count), room) >= best_using(items, item, used, room)
 
   if count > 0 {
-    one_more(with_copies(items, item, count - 1), item, room)
     if used == 0 {
       any_number_can_be_used(items, item, count - 1, 0, room)
     } else {
@@ -130,7 +96,6 @@ proof fn some_number_is_used(items: [Item], item: Item, count: Int, room: Int) {
   claim best_of(with_copies(items, item, count), room) == best_using(items, item, used, room)
 
   if count > 0 {
-    one_more(with_copies(items, item, count - 1), item, room)
     some_number_is_used(items, item, count - 1, room)
     if item.amount <= room {
       some_number_is_used(items, item, count - 1, room - item.amount)
@@ -154,8 +119,6 @@ proof fn bundle_leaves_no_gap(
   claim best_of(with_copies(items, item, count) + [bundle], room)
     == best_of(with_copies(items, item, count + size), room)
 
-  one_more(with_copies(items, item, count), bundle, room)
-
   // Whatever is chosen with the bundle can be chosen from single copies.
   some_number_is_used(items, item, count, room)
   any_number_can_be_used(items, item, count + size, copies_used(items, item, count, room), room)
@@ -171,7 +134,6 @@ proof fn bundle_leaves_no_gap(
   if used <= count {
     any_number_can_be_used(items, item, count, used, room)
   } else {
-    prove bundle.amount <= used * item.amount
     any_number_can_be_used(items, item, count, used - size, room - bundle.amount)
   }
 }
@@ -193,8 +155,6 @@ proof fn bundle_stands_for_copies(
   prove every less in 0..room + 1 {
     best_of(bundles + [bundle], less) == best_of(with_copies(items, item, count + size), less)
   } by {
-    one_more(bundles, bundle, less)
-    one_more(with_copies(items, item, count), bundle, less)
     bundle_leaves_no_gap(items, item, count, bundle, size, less)
   }
 }
@@ -212,8 +172,6 @@ proof fn surplus_is_unused(items: [Item], item: Item, count: Int, room: Int) {
       == best_of(with_copies(items, item, count), less)
   } by {
     some_number_is_used(items, item, count, less)
-    some_number_is_used(items, item, fitting, less)
     any_number_can_be_used(items, item, fitting, copies_used(items, item, count, less), less)
-    any_number_can_be_used(items, item, count, copies_used(items, item, fitting, less), less)
   }
 }

@@ -47,8 +47,5 @@ proof fn earnings_are_limited(requests: [Request], values: [Int]) {
     })
     <= accepted_from(requests, 0) * values[0]
 
-  if requests.last() is some(last) {
-    earnings_are_limited(requests[..requests.size - 1], values)
-    prove 0 <= last.amount * values[last.class] <= last.amount * values[0]
-  }
+  if requests.last() is some(last) { earnings_are_limited(requests[..requests.size - 1], values) }
 }

@@ -29,10 +29,7 @@ proof fn value_is_limited(items: [Item], top: Int) {
 
   claim total_value(items) <= total_amount(items) * top
 
-  if items.last() is some(last) {
-    value_is_limited(items[..items.size - 1], top)
-    prove last.amount * last.unit_value <= last.amount * top
-  }
+  if items.last() is some(last) { value_is_limited(items[..items.size - 1], top) }
 }
 
 proof fn greedy_choice_is_in_range(undecided: Undecided, room: Int, top: Int) {
@@ -47,8 +44,6 @@ proof fn greedy_choice_is_in_range(undecided: Undecided, room: Int, top: Int) {
   claim every item in undecided.packed { 0 <= item.amount * item.unit_value <= Int.max_value() }
 
   value_is_limited(undecided.packed, top)
-  prove room * undecided.margin <= room * top
-  prove 0 <= spare * undecided.margin <= spare * top
 }
 
 proof fn numbers_are_small(undecided: Undecided, packings: [Packing], room: Int) {
@@ -56,9 +51,6 @@ proof fn numbers_are_small(undecided: Undecided, packings: [Packing], room: Int)
 
   claim every packing in packings {
     if undecided.can_fit(packing) { is_small(packing) }
-  } by {
-    prove total_value(undecided.packed) >= 0
-    prove -packing.spare * undecided.margin <= room * undecided.margin
   }
 }
 
@@ -75,15 +67,8 @@ proof fn deciding_keeps_range(
 
   claim after.is_in_range(merged, room)
 
-  if change.spare < 0 {
-    item = before.left_out[before.left_out.size - 1]
-    prove 0 <= item.amount * item.unit_value <= item.amount * before.margin
-  } else {
+  if change.spare >= 0 {
     item = before.packed[before.packed.size - 1]
     prove item.amount * item.unit_value >= item.amount * before.margin
-    prove before.packed_amount == after.packed_amount + item.amount
-    prove total_value(before.packed) == total_value(after.packed) + item.amount * item.unit_value
   }
-
-  prove change.value + change.spare * before.margin <= 0
 }

@@ -104,11 +104,8 @@ proof fn everything_fits(packed: [Item], others: [Item], room: Int) {
 
   if others.last() is some(last) {
     everything_fits(packed, others[..others.size - 1], room)
-    one_more(packed + others[..others.size - 1], last, room)
-    prove packed + others == packed + others[..others.size - 1] + [last]
   } else if packed.last() is some(last) {
     everything_fits(packed[..packed.size - 1], others, room - last.amount)
-    prove total_amount(packed[..packed.size - 1]) >= 0
   }
 }
 
@@ -125,18 +122,12 @@ proof fn bound_by_price(packed: [Item], others: [Item], price: Int, room: Int) {
 
   if others.last() is some(last) {
     rest = others[..others.size - 1]
-    prove packed + others == packed + rest + [last]
-    one_more(packed + rest, last, room)
     bound_by_price(packed, rest, price, room)
     if last.amount <= room { bound_by_price(packed, rest, price, room - last.amount) }
-    prove last.amount * last.unit_value <= last.amount * price
   } else if packed.last() is some(last) {
     rest = packed[..packed.size - 1]
-    prove packed + others == rest + others + [last]
-    one_more(rest + others, last, room)
     bound_by_price(rest, others, price, room)
     if last.amount <= room { bound_by_price(rest, others, price, room - last.amount) }
-    prove last.amount * last.unit_value >= last.amount * price
   }
 }
 
@@ -156,16 +147,9 @@ proof fn deciding_splits(
       or after.reaches(spare + change.spare, value + change.value, goal))
 
   room = spare + before.packed_amount
-  if change.spare < 0 {
-    item = before.left_out[before.left_out.size - 1]
-    prove before.packed + before.left_out == after.packed + after.left_out + [item]
-    one_more(after.packed + after.left_out, item, room)
-  } else {
+  if change.spare >= 0 {
     item = before.packed[before.packed.size - 1]
     item_can_go_last(after.packed, item, after.left_out, room)
-    one_more(after.packed + after.left_out, item, room)
-    prove before.packed_amount == after.packed_amount + item.amount
-    prove total_value(before.packed) == total_value(after.packed) + item.amount * item.unit_value
   }
 }
 
@@ -187,9 +171,6 @@ proof fn covering_keeps_goal(
       spare + undecided.packed_amount,
       better.spare + undecided.packed_amount,
     )
-    prove if undecided.reaches(spare, value, goal) {
-      undecided.reaches(better.spare, better.value, goal)
-    }
   }
 }
 
@@ -210,13 +191,6 @@ proof fn deciding_keeps_goal(
   } by {
     deciding_splits(before, after, change, packing.spare, packing.value, goal)
     covering_keeps_goal(after, merged, packing.spare, packing.value, goal)
-    covering_keeps_goal(
-      after,
-      merged,
-      packing.spare + change.spare,
-      packing.value + change.value,
-      goal,
-    )
   }
 
   prove every packing in packings {
@@ -240,8 +214,6 @@ proof fn fitting_packings_are_choices(
     if packing.spare >= 0 { packing.value <= answer and packing.value <= Int.max_value() }
   } by {
     everything_fits(undecided.packed, undecided.left_out, packing.spare + undecided.packed_amount)
-    prove not undecided.reaches(packing.spare, packing.value, answer + 1)
-    prove packing.spare * undecided.margin >= 0
   }
 }
 
@@ -262,12 +234,6 @@ proof fn dropping_keeps_goal(
   }
 
   claim if undecided.any_reaches(kept, answer + 1) { undecided.any_reaches(packings, answer + 1) }
-
-  prove every packing in packings {
-    if best < answer and undecided.reaches(packing.spare, packing.value, answer) {
-      kept.has(packing)
-    }
-  }
 }
 
 // What `ceiling` returns, in arithmetic that can't overflow.
@@ -289,20 +255,6 @@ proof fn bound_is_safe(undecided: Undecided, packing: Packing) {
   if undecided.can_fit(packing) {
     room = packing.spare + undecided.packed_amount
     bound_by_price(undecided.packed, undecided.left_out, undecided.price(packing), room)
-  }
-}
-
-proof fn filtering_keeps_order(undecided: Undecided, packings: [Packing], best: Int) {
-  require is_ordered(packings)
-
-  claim is_ordered(packings.filter(packing => undecided.bound(packing) > best))
-
-  if packings.last() is some(last) {
-    others = packings[..packings.size - 1]
-    filtering_keeps_order(undecided, others, best)
-    prove every packing in others.filter(packing => undecided.bound(packing) > best) {
-      packing.spare > last.spare
-    }
   }
 }
 
