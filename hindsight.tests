@@ -36,6 +36,17 @@ test "even amounts in an odd capacity need no search" {
   expect best_value(List.filled(100, item(2, 1)), 101, 0, 0) == exactly(100)
 }
 
+test "even amounts that all differ need no search either" {
+  expect best_value(List.filled_by(100, i => item(2 + 2 * i, 1)), 1001, 0, 0) == exactly(1000)
+}
+
+test "the items at the margin are decided first, so the others cost no steps" {
+  better = List.filled_by(1000, i => item(1 + i, 900))
+  marginal = [item(600, 5), item(500, 5), item(450, 5)]
+  capacity = 500_500 + 1000
+  expect best_value(better + marginal, capacity, 0, 20) == exactly(900 * 500_500 + 5 * 950)
+}
+
 test "many slots of a few sizes need few steps, even if they can't fill the capacity" {
   var items = List.filled_by(20_000, i => item(60 * (1 + i % 4), 5))
   items.push(item(7, 9))

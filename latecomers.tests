@@ -150,6 +150,11 @@ test "nothing is lost in an empty period, or on a request that could never fit" 
   expect run_period(edit planner, [11, 3]).lost == :exactly(0)
 }
 
+test "an exact loss is shown as one number" {
+  lost = Loss.exactly(16)
+  expect "{lost}" == "16" and lost.at_most() == 16
+}
+
 test "the loss is a range if the search is cut short" {
   var planner = Planner(10, [3, 2], Options { hindsight_steps: 0 })
   lost = run_period(edit planner, [6, 5]).lost
