@@ -12,12 +12,17 @@
 1. The amounts accepted in a period never add up to more than the capacity.
 2. Reserves are whole numbers from 0 to the capacity, and each includes the one before it.
 3. If a request would be accepted, the same request from a more valuable class would be too.
-4. Reserves change only when a period closes.
+4. Reserves, and the rest of what was learned, change only when a period closes. The capacity, the
+   values and the options never change.
 5. Cheaper classes never take room that's held for better ones, and a request is declined only if
    it would do that or doesn't fit.
 6. A reserve never falls when the demand above it reached it, and never rises when it didn't.
+   It does move toward that demand, unless the reserve before it is in the way, or it stands between
+   two classes of the same value and holding more would gain nothing.
 7. The value reported as lost is what the best choice of that period's requests would have earned,
    less what was earned. If it's a range, the true loss is inside it.
+8. A planner that's saved is loaded as the same planner.
+9. No call panics or loops forever.
 
 ## Other rules
 - A request that's larger than the whole capacity is declined, and counts neither as demand nor in
@@ -27,5 +32,7 @@
   Two classes may have the same value, and then the one that's listed first ranks higher.
 - Demand that equals a reserve leaves it where it is.
 - Nudges of less than a unit add up from one period to the next, so a reserve may not move at once.
+- A reserve that's overtaken by the one before it takes that one's place, part of a unit included.
+  If the two are only the same whole number, each keeps its own part.
 - A period with no requests lowers the reserves like any other, so don't close one for a day off.
 - Loading refuses a saved planner whose decisions don't follow from its reserves and requests.

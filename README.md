@@ -68,17 +68,42 @@ way. Expect a range when many amounts are different and in the millions. The def
 to about half a second and 200 MB, and a period of a million small requests took about 0.1 s in all.
 
 ## What's proved
+**Decisions**
 - The amounts accepted in a period never exceed the capacity, or take what's held for better classes.
 - A request is declined only if it would do one of those.
-- Reserves are whole numbers from 0 to the capacity, and stay nested in class order.
 - If a request would be accepted, the same request from a more valuable class would be too.
-- Reserves change only when a period closes, and never move away from the demand above or past it.
-- `earned` is the value of the accepted requests, and `lost` is never negative.
+- The capacity, the values and the options stay as they were given. A request adds to the period's
+  record, and leaves the reserves and the rest of what was learned alone.
+
+**Reserves**
+- They're whole numbers from 0 to the capacity, and stay nested in class order.
+- They change only when a period closes, and never move away from the demand above or past it.
+- They do move. One that the demand above went beyond rises, unless it's already the whole capacity
+  or the classes on either side of it have the same value. One that the demand fell short of falls,
+  unless the reserve before it holds it up.
+- Each nudge has the size that [nudge.stet](nudge.stet) defines. Nudges are counted in millionths of
+  a unit, so the whole number may take several periods to change.
+
+**Reports**
+- `earned` is the value of the accepted requests.
+- `lost` is what the best choice of whole requests would have earned, less `earned`, in a period of
+  any length. If it's a range, the true loss is inside it. It's never negative.
+- It's one number whenever `hindsight_steps` is at least the number of requests times
+  (the capacity + 1). Far fewer steps are usually enough.
+
+**Saving and running**
+- A planner that's saved as JSON is loaded as the same planner. Any planner that loads keeps the
+  rules above, even if its file was edited.
+- No call panics or loops forever, with numbers of any size. The proofs don't cover running out of
+  memory, or how long a call takes.
 
 ## What's only tested
-- That reserves do move, and to good levels. In simulations with three classes, the planner earns at
+- That the reserves settle at good levels. In simulations with three classes, the planner earns at
   least 98% of what the best fixed reserves would have.
-- That `lost` is the right amount, by comparison with a plain knapsack table.
-- That a loaded planner acts as the saved one would have.
-- That no call panics. The proofs are about calls that return, and some arithmetic and indexes are
-  checked at run time.
+- That the search stops after `hindsight_steps`, and that it needs few steps in some common cases.
+  No proof says how narrow a range is.
+- The defaults in `Options`, which error a bad setup or request gets, `lost.at_most()`, and the text
+  that a loss is shown as.
+- That a file in today's saved form still loads.
+
+The times and the memory above were measured by hand.

@@ -488,8 +488,9 @@ pub proof fn better_class_is_accepted_too(planner: Planner, class: Int, better: 
   }
 }
 
-// If the demand above went beyond a reserve, and was worth more than the next class, a close raises
-// it. It goes to that demand, or else by at least capacity / divisor times (upper - lower) / upper.
+// If the demand above went beyond a reserve, and the class just above it is worth more than the one
+// below, a close raises it. It goes to that demand, or else by at least capacity / divisor times
+// (upper - lower) / upper.
 pub proof fn reserve_that_was_too_small_rises(planner: Planner, i: Int) {
   require 0 <= i < planner.reserves.size and planner.served(i) > planner.reserves[i]
   require planner.values[i] > planner.values[i + 1]
