@@ -65,6 +65,15 @@ test "a very valuable class that never comes doesn't slow the others" {
   expect planner.reserves == [0, 20]
 }
 
+test "a class isn't turned away for one of the same value, even below a much better class" {
+  var planner = Planner(100, [90, 20, 20])
+  for period in 0..200 {
+    _ = serve(edit planner, [30, if period % 3 == 0 { 0 } else { 70 }, 100])
+  }
+
+  expect planner.reserves == [30, 30]
+}
+
 test "it follows a change in demand, however long it has been settled" {
   var planner = Planner(50, [2, 1])
   for _ in 0..500 { _ = serve(edit planner, [10, 50]) }
