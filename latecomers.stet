@@ -301,6 +301,11 @@ pub fn Planner.close_period(edit self) -> Report {
     is_between(reserve, old @reserves[i], demand_above(old @requests, i, @capacity))
   }
 
+  // Between two classes of the same value, it rises only as far as the reserve before it pushes it.
+  claim every i, reserve in @reserves {
+    if @values[i] == @values[i + 1] { reserve <= max(old @reserves[i], held_above(@reserves, i)) }
+  }
+
   // It does move, and by just this much.
   claim every i in 0..@reserves.size { @ticks(i) == (old self).next_ticks(i) }
 
