@@ -17,8 +17,8 @@
 5. Cheaper classes never take room that's held for better ones, and a request is declined only if
    it would do that or doesn't fit.
 6. A reserve never falls when the demand above it reached it, and never rises when it didn't.
-   It does move toward that demand, unless the reserve before it is in the way, or it stands between
-   two classes of the same value and holding more would gain nothing.
+   It does move toward that demand, unless the reserve before it is in the way. But between two
+   classes of the same value, it rises only as far as the reserve before it pushes it.
 7. The value reported as lost is what the best choice of that period's requests would have earned,
    less what was earned. If it's a range, the true loss is inside it.
 8. A planner that's saved is loaded as the same planner.

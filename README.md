@@ -81,6 +81,7 @@ to about half a second and 200 MB, and a period of a million small requests took
 - They do move. One that the demand above went beyond rises, unless it's already the whole capacity
   or the classes on either side of it have the same value. One that the demand fell short of falls,
   unless the reserve before it holds it up.
+- One between two classes of the same value rises only as far as the reserve before it pushes it.
 - Each nudge has the size that [nudge.stet](nudge.stet) defines. Nudges are counted in millionths of
   a unit, so the whole number may take several periods to change.
 

@@ -353,6 +353,12 @@ fn Planner.nudged_levels(self) -> List<Level> {
     is_between(level.reserve, @reserves[i], demand_above(@requests, i, @capacity))
   }
 
+  claim every i, level in result {
+    if @values[i] == @values[i + 1] {
+      level.reserve <= @reserves[i] or (i > 0 and level.reserve == result[i - 1].reserve)
+    }
+  }
+
   claim every i, level in result { level.ticks() == @next_ticks(i) }
 
   asked = @asked_by_class()
@@ -371,6 +377,12 @@ fn Planner.nudged_levels(self) -> List<Level> {
 
     invariant every j, done in levels {
       is_between(done.reserve, @reserves[j], demand_above(@requests, j, @capacity))
+    }
+
+    invariant every j, done in levels {
+      if @values[j] == @values[j + 1] {
+        done.reserve <= @reserves[j] or (j > 0 and done.reserve == levels[j - 1].reserve)
+      }
     }
 
     amount = min(asked[i], @capacity - demand.amount)

@@ -2,9 +2,10 @@
 //
 // A reserve's last unit earns something if the demand above reaches it, and costs a sale to the
 // next class either way. So a reserve that was reached rises by how much more the demand above was
-// worth than the next class, and one that wasn't falls by the next class's value. They balance
-// where holding one more unit stops paying: with two classes, where the chance of reaching the
-// reserve is the lower value over the higher one (Littlewood's rule).
+// worth than the next class, and one that wasn't falls by the next class's value. With two classes,
+// they balance where holding one more unit stops paying, which is where the chance of reaching the
+// reserve is the lower value over the higher one (Littlewood's rule). With more, the classes above
+// are treated as one class at their mean value, which is an approximation (as in EMSR-b).
 
 // A nudge is often less than a unit, so reserves are tracked in millionths.
 pub const ticks_per_unit = 1_000_000
@@ -39,6 +40,7 @@ pub fn toward(
   proved require lower_value * pace.capacity <= Int.max_value()
 
   claim min(level.reserve, demand.amount) <= result.reserve <= max(level.reserve, demand.amount)
+  claim if upper_value == lower_value { result.reserve <= level.reserve }
   claim result.ticks()
     == ticks_after(level.ticks(), demand.amount, demand.value, upper_value, lower_value, pace)
 
@@ -49,6 +51,9 @@ pub fn toward(
   // Stopping at the demand lets a reserve settle when demand is steady, and keeps a large step
   // safe.
   if target > from and demand.amount > 0 {
+    // Swapping one sale for another at the same value gains nothing, and any better class is
+    // already provided for by the reserve before this one.
+    if upper_value == lower_value { return level }
     mean_value = i128(demand.value) * ticks_per_unit / demand.amount
     rounded(min(from + distance(mean_value - cost, upper_value, pace), target))
   } else {
@@ -98,6 +103,7 @@ pub spec fn ticks_after(
   target = amount * ticks_per_unit
   cost = lower_value * ticks_per_unit
   if amount <= 0 or target <= from { return max(from - step(cost, upper_value, pace), target) }
+  if upper_value == lower_value { return from }
   min(from + step(value * ticks_per_unit / amount - cost, upper_value, pace), target)
 }
 
