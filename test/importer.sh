@@ -1,0 +1,28 @@
+#!/bin/sh
+# Adds the package to a new program that may never panic or hang, as a user would. The package's own
+# proofs can pass while an importer is warned about it, or refused.
+set -eu
+
+package=$PWD
+app=$(mktemp -d)
+trap 'rm -rf "$app"' EXIT
+cd "$app"
+
+stet new . tool empty > /dev/null
+added=$(stet add "$package" local/latecomers 2>&1)
+if echo "$added" | grep -Ei 'panic|guard|loop|terminate'; then exit 1; fi
+
+cat > src/main.stet <<'END'
+must not panic
+must terminate
+
+import local/latecomers { Planner }
+
+fn main() {
+  var planner = Planner(10, [90, 20])
+  Console.print("{planner.room_for(1)} {planner.decide(1, 5)} {planner.request(1, 5)}")
+  lost = planner.close_period().lost
+  Console.print("{lost} {lost.at_most()}")
+}
+END
+stet prove
