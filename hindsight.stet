@@ -7,6 +7,9 @@
 
 part proofs/knapsack, proofs/search, proofs/ranges
 
+// An importer's `must not panic` is refused if a `proved require` calls `Int.max_value()`.
+const max_int = Int.max_value()
+
 pub data Item { amount: Int, unit_value: Int } where amount >= 1 and unit_value >= 1
 
 // The best value is in this range, which is a single number unless the search ran out of steps.
@@ -15,7 +18,7 @@ pub data Bounds { low: Int, high: Int }
 // While there are items left to take out, a packing may be overfull, with less than 0 to spare.
 // Its value may then be too large for an Int.
 type Packing { spare: i128, value: i128 }
-  claim @spare <= Int.max_value() and -(1 << 126) <= @value <= 1 << 126
+  claim @spare <= max_int and -(1 << 126) <= @value <= 1 << 126
 
 // The items that haven't been reconsidered yet. The next to consider is at the end of each list.
 // `margin` is the highest unit value that the greedy choice left out.
@@ -36,14 +39,14 @@ pub fn best_value(items: [Item], capacity: Int, known: Int, max_steps: Int) -> B
   spec answer = best_of(items, capacity)
 
   proved require capacity >= 0 and known <= best_of(items, capacity)
-  proved require every item in items { capacity * item.unit_value <= Int.max_value() }
+  proved require every item in items { capacity * item.unit_value <= max_int }
 
   claim known <= result.low <= answer <= result.high
   claim if max_steps >= items.size * (capacity + 1) { result.low == result.high }
   claim terminates
 
   room = usable_room(items, capacity)
-  spec top = Int.max_value() / max(room, 1)
+  spec top = max_int / max(room, 1)
   prove every item in items { item.unit_value <= top } by {
     prove room * item.unit_value <= capacity * item.unit_value
   }
@@ -109,7 +112,7 @@ pub fn best_value(items: [Item], capacity: Int, known: Int, max_steps: Int) -> B
 
 // Returns the highest value of a packing that isn't overfull, or `best` if that's higher.
 fn highest_that_fits(packings: [Packing], best: Int) -> Int {
-  proved require every packing in packings { packing.spare < 0 or packing.value <= Int.max_value() }
+  proved require every packing in packings { packing.spare < 0 or packing.value <= max_int }
 
   claim result >= best
     and every packing in packings { packing.spare < 0 or packing.value <= result }
@@ -250,8 +253,8 @@ fn Undecided.ceiling(self, packing: Packing) -> i128 {
   if packing.spare < -@packed_amount { return 0 }  // It can never be made to fit.
   next = if packing.spare >= 0 { @left_out.last() } else { @packed.last() }
   price = next?.unit_value else 0
-  prove 0 <= price <= Int.max_value() and -Int.max_value() <= packing.spare <= Int.max_value()
-  prove -Int.max_value() * price <= packing.spare * price <= Int.max_value() * price
+  prove 0 <= price <= max_int and -max_int <= packing.spare <= max_int
+  prove -max_int * price <= packing.spare * price <= max_int * price
   packing.value + packing.spare * price
 }
 
@@ -303,7 +306,7 @@ fn Undecided.should_add(self, prefers_adding: Bool) -> Bool {
 fn with_and_without(packings: [Packing], change: Packing) -> List<Packing> {
   proved require is_ordered(packings) and is_one_item(change)
   proved require every packing in packings {
-    is_small(packing) and packing.spare + change.spare <= Int.max_value()
+    is_small(packing) and packing.spare + change.spare <= max_int
   }
 
   claim is_ordered(result) and is_merge(result, packings, change)

@@ -7,10 +7,13 @@
 // reserve is the lower value over the higher one (Littlewood's rule). With more, the classes above
 // are treated as one class at their mean value, which is an approximation (as in EMSR-b).
 
+// An importer's `must not panic` is refused if a `proved require` calls `Int.max_value()`.
+const max_int = Int.max_value()
+
 // A nudge is often less than a unit, so reserves are tracked in millionths.
 pub const ticks_per_unit = 1_000_000
 const half_unit = ticks_per_unit / 2
-const max_ticks = i128(Int.max_value()) * ticks_per_unit
+const max_ticks = i128(max_int) * ticks_per_unit
 
 // The ticks that were rounded away to make a reserve a whole number.
 pub type Carry = Int where -half_unit <= it < half_unit
@@ -36,8 +39,8 @@ pub fn toward(
   proved require demand.value >= demand.amount * lower_value
 
   // A whole capacity, sold at the demand's mean value or the lower one, fits in an Int.
-  proved require demand.value * pace.capacity <= demand.amount * Int.max_value()
-  proved require lower_value * pace.capacity <= Int.max_value()
+  proved require demand.value * pace.capacity <= demand.amount * max_int
+  proved require lower_value * pace.capacity <= max_int
 
   claim min(level.reserve, demand.amount) <= result.reserve <= max(level.reserve, demand.amount)
   claim if upper_value == lower_value { result.reserve <= level.reserve }

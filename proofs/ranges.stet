@@ -7,21 +7,19 @@ spec fn Undecided.can_fit(self, packing: Packing) -> Bool { packing.spare + @pac
 // With its spare room priced at the margin, no packing is worth more than the greedy choice was,
 // and that fits in an Int.
 spec fn Undecided.is_in_range(self, packings: [Packing], room: Int) -> Bool {
-  @packed_amount <= room <= Int.max_value()
-    and room * @margin <= Int.max_value()
-    and every packing in packings {
-      packing.spare + @packed_amount <= room
-        and packing.value >= total_value(@packed)
-        and packing.value + packing.spare * @margin <= Int.max_value()
-    }
+  @packed_amount <= room <= max_int and room * @margin <= max_int and every packing in packings {
+    packing.spare + @packed_amount <= room
+      and packing.value >= total_value(@packed)
+      and packing.value + packing.spare * @margin <= max_int
+  }
 }
 
 spec fn is_small(packing: Packing) -> Bool {
-  -Int.max_value() <= packing.spare <= Int.max_value() and 0 <= packing.value <= 2 * Int.max_value()
+  -max_int <= packing.spare <= max_int and 0 <= packing.value <= 2 * max_int
 }
 
 spec fn is_one_item(change: Packing) -> Bool {
-  change.spare >= -Int.max_value() and change.value <= Int.max_value() * Int.max_value()
+  change.spare >= -max_int and change.value <= max_int * max_int
 }
 
 proof fn value_is_limited(items: [Item], top: Int) {
@@ -33,15 +31,15 @@ proof fn value_is_limited(items: [Item], top: Int) {
 }
 
 proof fn greedy_choice_is_in_range(undecided: Undecided, room: Int, top: Int) {
-  require undecided.packed_amount <= room and room * top <= Int.max_value()
+  require undecided.packed_amount <= room and room * top <= max_int
   require undecided.margin <= top and every item in undecided.packed { item.unit_value <= top }
 
   spec spare = room - undecided.packed_amount
 
-  claim room * undecided.margin <= Int.max_value()
-  claim total_value(undecided.packed) + spare * undecided.margin <= Int.max_value()
-  claim 0 <= total_value(undecided.packed) <= Int.max_value()
-  claim every item in undecided.packed { 0 <= item.amount * item.unit_value <= Int.max_value() }
+  claim room * undecided.margin <= max_int
+  claim total_value(undecided.packed) + spare * undecided.margin <= max_int
+  claim 0 <= total_value(undecided.packed) <= max_int
+  claim every item in undecided.packed { 0 <= item.amount * item.unit_value <= max_int }
 
   value_is_limited(undecided.packed, top)
 }

@@ -211,7 +211,7 @@ proof fn fitting_packings_are_choices(
   require not undecided.any_reaches(packings, answer + 1) and undecided.is_in_range(packings, room)
 
   claim every packing in packings {
-    if packing.spare >= 0 { packing.value <= answer and packing.value <= Int.max_value() }
+    if packing.spare >= 0 { packing.value <= answer and packing.value <= max_int }
   } by {
     everything_fits(undecided.packed, undecided.left_out, packing.spare + undecided.packed_amount)
   }
