@@ -88,11 +88,13 @@ to about half a second and 200 MB, and a period of a million small requests took
 **Reports**
 - `earned` is the value of the accepted requests.
 - `lost` is what the best choice of whole requests would have earned, less `earned`, in a period of
-  any length. If it's a range, the true loss is inside it. It's never negative.
+  any length. If it's a range, the true loss is inside it, and `lost.at_most()` is its top. It's
+  never negative.
 - It's one number whenever `hindsight_steps` is at least the number of requests times
   (the capacity + 1). Far fewer steps are usually enough.
 
 **Saving and running**
+- A setup or a request fails only if it's bad, and the error names something that's wrong with it.
 - A planner that's saved as JSON is loaded as the same planner. Any planner that loads keeps the
   rules above, even if its file was edited.
 - No call panics or loops forever, with numbers of any size. The proofs don't cover running out of
@@ -103,8 +105,7 @@ to about half a second and 200 MB, and a period of a million small requests took
   least 98% of what the best fixed reserves would have.
 - That the search stops after `hindsight_steps`, and that it needs few steps in some common cases.
   No proof says how narrow a range is.
-- The defaults in `Options`, which error a bad setup or request gets, `lost.at_most()`, and the text
-  that a loss is shown as.
+- The defaults in `Options`, and the text that a loss is shown as.
 - That a file in today's saved form still loads.
 
 The times and the memory above were measured by hand.

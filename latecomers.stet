@@ -47,6 +47,10 @@ pub type Loss = exactly(Int) | between(Int, Int)
 
 // Returns the loss, or the top of its range.
 pub fn Loss.at_most(self) -> Int {
+  claim every loss: Int {
+    if @includes(loss) { loss <= result and @includes(result) }
+  }
+
   match self {
     :exactly(value) => value
     :between(_, high) => high
@@ -178,6 +182,29 @@ pub fn Planner.new(capacity: Int, values: [Int], options: Options = Options {}) 
         starting.size == values.size - 1 and is_nested(starting, capacity)
       })
 
+  // An error names something that really is wrong.
+  claim if fails :negative_capacity { capacity < 0 }
+  claim if fails :no_classes { values.is_empty() }
+  claim if fails :value_not_positive {
+    any value in values { value < 1 }
+  }
+
+  claim if fails :values_not_ranked {
+    any i in 1..values.size { values[i] > values[i - 1] }
+  }
+
+  claim if fails :total_value_too_large { capacity * values[0] > Int.max_value() }
+  claim if fails :wrong_reserve_count {
+    given is some(starting) and starting.size != values.size - 1
+  }
+
+  claim if fails :reserves_not_nested {
+    given is some(starting) and not is_nested(starting, capacity)
+  }
+
+  claim if fails :steadiness_not_positive { options.steadiness < 1 }
+  claim if fails :negative_hindsight_steps { options.hindsight_steps < 0 }
+
   claim if succeeds and given is some(starting) {
     result.reserves == starting and result.divisor == options.steadiness
   }
@@ -238,6 +265,7 @@ fn full_allowances(capacity: Int, reserves: [Int]) -> List<Int> {
 // Returns the largest amount that this class would be given now.
 pub fn Planner.room_for(self, class: Int) -> Int fails RequestError {
   claim fails == not (0 <= class < @values.size)
+  claim never fails :negative_amount
   claim if succeeds {
     result >= 0 and @has_room(class, result) and not @has_room(class, result + 1)
   }
@@ -249,6 +277,7 @@ pub fn Planner.room_for(self, class: Int) -> Int fails RequestError {
 // Returns what `request` would answer now, without booking anything or counting it as demand.
 pub fn Planner.decide(self, class: Int, amount: Int) -> Decision fails RequestError {
   claim fails == not (0 <= class < @values.size and amount >= 0)
+  claim (fails :unknown_class) == not (0 <= class < @values.size)
   claim if succeeds { (result is :accepted) == @has_room(class, amount) }
   claim if succeeds {
     (result is :declined(:full)) == (accepted_from(@requests, 0) + amount > @capacity)
@@ -263,6 +292,7 @@ pub fn Planner.decide(self, class: Int, amount: Int) -> Decision fails RequestEr
 // Accepts the whole amount or declines it. Either way, it counts as this period's demand.
 pub fn Planner.request(edit self, class: Int, amount: Int) -> Decision fails RequestError {
   claim fails == not (0 <= class < @values.size and amount >= 0)
+  claim (fails :unknown_class) == not (0 <= class < @values.size)
   claim if fails { identical(self, old self) }
   claim if succeeds { result == (old self).decide(class, amount) }
   claim if succeeds {
