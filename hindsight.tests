@@ -32,6 +32,13 @@ test "a search that runs out of steps gives a range" {
   expect best_value([item(6, 3), item(5, 2), item(5, 2)], 10, 0, 0) == Bounds { low: 18, high: 26 }
 }
 
+test "each packing that's looked at costs a step" {
+  // No three of these fit. The search looks at 25 packings before it's sure of the two largest.
+  items = [item(34, 1), item(35, 1), item(37, 1), item(41, 1), item(49, 1)]
+  expect best_value(items, 100, 0, 24) == Bounds { low: 90, high: 100 }
+  expect best_value(items, 100, 0, 25) == exactly(90)
+}
+
 test "even amounts in an odd capacity need no search" {
   expect best_value(List.filled(100, item(2, 1)), 101, 0, 0) == exactly(100)
 }
@@ -84,4 +91,18 @@ test "it agrees with the textbook table, and a range holds the true answer" (see
 
   bounds = best_value(items, capacity, known, rng.below(20))
   expect bounds.low <= best <= bounds.high <= capacity * top_value
+}
+
+test "more steps never widen a range" (seed: u32) {
+  var rng = random.new(seed), items = List<Item>()
+  for _ in 0..40 {
+    items.push(item(rng.between(100_000, 200_000), rng.between(1, 3)))
+  }
+
+  var before = best_value(items, 1_000_000, 0, 0)
+  for max_steps in [1, 10, 100, 1000, 10_000] {
+    bounds = best_value(items, 1_000_000, 0, max_steps)
+    expect before.low <= bounds.low and bounds.high <= before.high
+    before = bounds
+  }
 }
