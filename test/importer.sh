@@ -16,6 +16,7 @@ cat > src/main.stet <<'END'
 must not panic
 must terminate
 
+import json
 import local/latecomers { Planner }
 
 fn main() {
@@ -23,6 +24,7 @@ fn main() {
   Console.print("{planner.room_for(1)} {planner.decide(1, 5)} {planner.request(1, 5)}")
   lost = planner.close_period().lost
   Console.print("{lost} {lost.at_most()}")
+  for saved in Env.args() { Console.print(json.encode(json.decode<Planner>("{saved}"))) }
 }
 END
 stet prove
