@@ -1,6 +1,21 @@
 # Notes
 
 ## Open questions
+- **Should reserves allow for whole requests?** They follow the total of the demand above, as the
+  spec says, and that does badly with a few large requests. Take a capacity of 1,000, values of 90
+  and 20, plenty of one-unit cheap requests, and one valuable request for 800 in half of the
+  periods. Each period without it lowers the reserve a little, so the next one is declined while
+  nearly 800 units go unused. That earns 49% of what a fixed reserve of 800 does. In the other
+  direction, two valuable requests for 6 in each period hold all of a capacity of 10, though only
+  one can fit. The alternative is to move a reserve by what whole requests would have earned, which
+  changes rule 6.
+- **May a reserve move by what its last unit would have earned?** It rises by the mean value of all
+  the demand above, including demand that the reserve before it already covers. Take a capacity of
+  100 and values of 900, 20 and 19, where the classes ask for 3 units always, 97 in 60% of periods,
+  and 100 always. It holds nearly everything, and earns 86% of what reserves of 3 and 3 do. In a
+  model, going by the last unit did better on every kind of demand that was tried. But a reserve
+  would sometimes rise although the demand above hadn't reached it, against the spec and rule 6. The
+  changes that were tried within rule 6 each made some other kind of demand worse.
 - **May hindsight split a request?** I took it that it may not, since the planner can't. That makes
   it a knapsack problem, so a search that runs out of steps reports a range and not one number.
 - **Does an early valuable request use up its reserve?** I took it that it does. Otherwise room

@@ -53,23 +53,33 @@ that's the demand that the planner learns from.
 `reserves[i]` is held for classes 0 to `i` together, so the classes below them may take at most
 `capacity - reserves[i]` between them. At each close, a reserve moves up if the demand above it went
 beyond it, and down if that fell short, but never past that demand. The more that demand is worth
-compared with the next class, the further it moves up and the less it moves down. This works best
-when requests are small beside the capacity.
+compared with the next class, the further it moves up. It moves down by less if the class just above
+is worth much more than the next. A request that's larger than the capacity doesn't count as demand.
+
+It can hold the wrong amount for good in two kinds of business, so watch `lost` if yours is one:
+- **A few large requests.** Reserves count units, and one that's just short of a request is no use
+  to it. With one valuable request for 10% of the capacity in half of the periods, the planner
+  earned 73% of what a fixed reserve would have. With one for 80%, it earned 49%.
+- **Steady demand from a much better class, above one whose demand comes and goes.** Too much is
+  held for the second. With values of 900, 20 and 19, it earned 86%.
 
 | In `Options` | Default | What it sets |
 |-|-|-|
-| `starting_reserves` | all 0 | The first period's reserves. If you give them, nudges are small from the start. |
-| `steadiness` | 50 | Nudges shrink from the scale of the whole capacity to 1/`steadiness` of it. Lower follows change sooner, and higher wanders less. |
+| `starting_reserves` | all 0 | The first period's reserves. If you give them, nudges start at their smallest scale. |
+| `steadiness` | 50 | Nudges shrink from the scale of the whole capacity to 1/`steadiness` of it. Lower follows change sooner, and higher wanders less. Demand from a much better class can still raise a reserve a long way at once. |
 | `hindsight_steps` | 5,000,000 | How long a close may search for the best choice in hindsight. |
 
 `lost` compares what was earned with the best choice of whole requests. It's `:exactly(value)`, or
 `:between(low, high)` if the search ran out of steps, and `lost.at_most()` gives one number either
-way. Expect a range when many amounts are different and in the millions. The default search took up
-to about half a second and 200 MB, and a period of a million small requests took about 0.1 s in all.
+way. Expect a range when many amounts are different and can't quite fill the capacity, as with 100
+amounts in the millions, or 10,000 loads of 8,001 to 11,000 kg for a truck that takes 24,000. The
+default search took up to about half a second and 200 MB, and a period of a million small requests
+took about 0.1 s in all.
 
 ## What's proved
 **Decisions**
-- The amounts accepted in a period never exceed the capacity, or take what's held for better classes.
+- The amounts accepted in a period never exceed the capacity, or take what's held for better
+  classes.
 - A request is declined only if it would do one of those.
 - If a request would be accepted, the same request from a more valuable class would be too.
 - The capacity, the values and the options stay as they were given. A request adds to the period's
@@ -97,15 +107,16 @@ to about half a second and 200 MB, and a period of a million small requests took
 - A setup or a request fails only if it's bad, and the error names something that's wrong with it.
 - A planner that's saved as JSON is loaded as the same planner. Any planner that loads keeps the
   rules above, even if its file was edited.
-- No call panics or loops forever, with numbers of any size. The proofs don't cover running out of
-  memory, or how long a call takes.
+- No call panics or loops forever, with numbers of any size, so a program that says `must not panic`
+  can use it. The proofs don't cover running out of memory, or how long a call takes.
 
 ## What's only tested
-- That the reserves settle at good levels. In simulations with three classes, the planner earns at
-  least 98% of what the best fixed reserves would have.
+- That the reserves settle at good levels. In three simulations, with three classes and a uniformly
+  random number of one-unit requests from each, the planner earns at least 98% of what the best
+  fixed reserves would have. Other demand can do much worse, as described above.
 - That the search stops after `hindsight_steps`, and that it needs few steps in some common cases.
-  No proof says how narrow a range is.
+  No proof says how narrow a range is, or that more steps never widen it.
 - The defaults in `Options`, and the text that a loss is shown as.
 - That a file in today's saved form still loads.
 
-The times and the memory above were measured by hand.
+The times, the memory and the percentages in "How it learns" were measured by hand.

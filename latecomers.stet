@@ -23,7 +23,7 @@ pub data Options {
 
   // Nudges shrink with each period, from the scale of the whole capacity down to 1/steadiness of
   // it. Lower follows a change in demand sooner, and higher wanders less when there's none.
-  // Starting reserves are trusted, so with those the nudges are small from the first period.
+  // Starting reserves are trusted, so with those the nudges start at the smallest scale.
   steadiness: Int = 50,
 
   // How many packings a close may look at to find the best choice in hindsight. If that isn't
