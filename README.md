@@ -56,7 +56,7 @@ beyond it, and down if that fell short, but never past that demand. The more tha
 compared with the next class, the further it moves up. It moves down by less if the class just above
 is worth much more than the next. A request that's larger than the capacity doesn't count as demand.
 
-It can hold the wrong amount for good in two kinds of business, so watch `lost` if yours is one:
+It can settle on the wrong amount, so keep an eye on `lost`. These are the worst cases found:
 - **A few large requests.** Reserves count units, and one that's just short of a request is no use
   to it. With one valuable request for 10% of the capacity in half of the periods, the planner
   earned 73% of what a fixed reserve would have. With one for 80%, it earned 49%.
