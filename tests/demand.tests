@@ -1,0 +1,52 @@
+// Helpers for tests that run a planner through many periods.
+import latecomers { Options, Planner }
+import random
+
+// A period's requests, each as its class and its amount.
+pub type Period = List<(Int, Int)>
+
+// The periods that a planner gets to learn in, before what it earns is counted.
+pub const warm_up = 120
+
+pub fn asks(class: Int, count: Int, amount: Int) -> Period { List.filled(count, (class, amount)) }
+
+pub fn drawn_asks(edit rng: random.Rng, class: Int, count: Int, low: Int, high: Int) -> Period {
+  var period = Period()
+  for _ in 0..count { period.push((class, rng.between(low, high))) }
+  period
+}
+
+pub fn one_if(comes: Bool) -> Int {
+  if comes { 1 } else { 0 }
+}
+
+pub fn run_period(edit planner: Planner, period: Period) -> Int {
+  for (class, amount) in period { _ = planner.request(class, amount) }
+  planner.close_period().earned
+}
+
+// The mean that a new planner earns after the warm-up.
+pub fn mean_learned(capacity: Int, values: [Int], periods: [Period]) -> Int {
+  var planner = Planner(capacity, values), total = 0
+  for at, period in periods {
+    earned = run_period(edit planner, period)
+    if at >= warm_up { total += earned }
+  }
+
+  total / (periods.size - warm_up)
+}
+
+pub fn earned_with(reserves: [Int], capacity: Int, values: [Int], period: Period) -> Int {
+  var planner = Planner(capacity, values, Options { starting_reserves: copy reserves }), earned = 0
+  for (class, amount) in period {
+    if planner.request(class, amount) is :accepted { earned += amount * values[class] }
+  }
+
+  earned
+}
+
+// The mean that fixed reserves earn after the warm-up.
+pub fn mean_with(reserves: [Int], capacity: Int, values: [Int], periods: [Period]) -> Int {
+  counted = periods[warm_up..]
+  counted.sum(period => earned_with(reserves, capacity, values, period)) / counted.size
+}
