@@ -14,6 +14,7 @@ part proofs/planner
 import json { Json }
 import ./hindsight { Item }
 import ./nudge { Demand, Level, Pace }
+import ./replay
 
 pub type Carry = nudge.Carry
 
@@ -240,7 +241,7 @@ pub fn Planner.new(capacity: Int, values: [Int], options: Options = Options {}) 
   if options.steadiness < 1 { fail :steadiness_not_positive }
   if options.hindsight_steps < 0 { fail :negative_hindsight_steps }
 
-  allowances = full_allowances(capacity, reserves)
+  allowances = replay.full_allowances(capacity, reserves)
   Planner {
     capacity,
     values: copy values,
@@ -252,14 +253,6 @@ pub fn Planner.new(capacity: Int, values: [Int], options: Options = Options {}) 
     hindsight_steps: options.hindsight_steps,
     divisor: if options.starting_reserves is none { 1 } else { options.steadiness },
   }
-}
-
-fn full_allowances(capacity: Int, reserves: [Int]) -> List<Int> {
-  proved require is_nested(reserves, capacity)
-
-  List.filled_by(reserves.size + 1, class => {
-    if class == 0 { capacity } else { capacity - reserves[class - 1] }
-  })
 }
 
 // Returns the largest amount that this class would be given now.
@@ -350,7 +343,7 @@ pub fn Planner.close_period(edit self) -> Report {
   levels = @nudged_levels()
   @reserves = levels.map(level => level.reserve)
   @carries = levels.map(level => level.carry)
-  @allowances = full_allowances(@capacity, @reserves)
+  @allowances = replay.full_allowances(@capacity, @reserves)
   @requests.clear()
   if @divisor < @steadiness { @divisor += 1 }
   Report { reserves: @reserves, earned, lost }
