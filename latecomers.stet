@@ -13,18 +13,18 @@ part proofs/planner
 
 import json { Json }
 import ./hindsight { Item }
-import ./nudge { Demand, Level, Pace }
-import ./replay
+import ./nudge { Evidence }
+import ./replay { Ask }
 
-pub type Carry = nudge.Carry
+pub type Run = replay.Run
 
 pub data Options {
   // The reserves for the first period. Without them, nothing is held back at first.
   starting_reserves: List<Int>? = none,
 
-  // Nudges shrink with each period, from the scale of the whole capacity down to 1/steadiness of
-  // it. Lower follows a change in demand sooner, and higher wanders less when there's none.
-  // Starting reserves are trusted, so with those the nudges start at the smallest scale.
+  // A planner remembers twice this many periods, up to 500. Lower follows a change in demand
+  // sooner, and higher wanders less when there's none. Starting reserves are trusted, and stand in
+  // for the periods that it hasn't seen yet.
   steadiness: Int = 50,
 
   // How many packings a close may look at to find the best choice in hindsight. If that isn't
@@ -124,14 +124,19 @@ pub type Planner {
 
   // For each class, how much more it and the classes below it may take between them.
   allowances: List<Int>,
-  carries: List<Carry>,
   steadiness: Int,
   hindsight_steps: Int,
 
-  // The next nudge is on the scale of capacity / divisor.
-  divisor: Int,
+  // Whether it was given starting reserves.
+  is_trusted: Bool,
+
+  // Records of the periods that it remembers, oldest first.
+  recent: List<List<Run>>,
 }
-  claim @carries.size == @reserves.size and 1 <= @divisor <= @steadiness
+  claim @steadiness >= 1 and @recent.size <= nudge.span(@steadiness)
+  claim every period in @recent {
+    every run in period { run.class < @values.size }
+  }
   claim is_ranked(@values) and @reserves.size == @values.size - 1
   claim @capacity >= 0 and @capacity * @values[0] <= Int.max_value() and @hindsight_steps >= 0
   claim is_nested(@reserves, @capacity)
@@ -156,15 +161,13 @@ pub type Planner {
   claim every pub method except [close_period] { @reserves == old @reserves }
 
   // So does the rest of what was learned, and the settings never change.
-  claim every pub method except [close_period] {
-    @carries == old @carries and @divisor == old @divisor
-  }
-
+  claim every pub method except [close_period] { @recent == old @recent }
   claim every pub method {
     @capacity == old @capacity
       and @values == old @values
       and @steadiness == old @steadiness
       and @hindsight_steps == old @hindsight_steps
+      and @is_trusted == old @is_trusted
   }
 
 // Makes a planner for classes with these values per unit, which go from highest to lowest.
@@ -207,11 +210,11 @@ pub fn Planner.new(capacity: Int, values: [Int], options: Options = Options {}) 
   claim if fails :negative_hindsight_steps { options.hindsight_steps < 0 }
 
   claim if succeeds and given is some(starting) {
-    result.reserves == starting and result.divisor == options.steadiness
+    result.reserves == starting and result.is_trusted
   }
 
   claim if succeeds and given is none {
-    result.reserves.all(reserve => reserve == 0) and result.divisor == 1
+    result.reserves.all(reserve => reserve == 0) and not result.is_trusted
   }
 
   claim if succeeds {
@@ -220,7 +223,7 @@ pub fn Planner.new(capacity: Int, values: [Int], options: Options = Options {}) 
       and result.steadiness == options.steadiness
       and result.hindsight_steps == options.hindsight_steps
       and result.requests.is_empty()
-      and result.carries.all(carry => carry == 0)
+      and result.recent.is_empty()
   }
 
   if capacity < 0 { fail :negative_capacity }
@@ -248,10 +251,10 @@ pub fn Planner.new(capacity: Int, values: [Int], options: Options = Options {}) 
     reserves,
     requests: [],
     allowances,
-    carries: List.filled(values.size - 1, 0),
     steadiness: options.steadiness,
     hindsight_steps: options.hindsight_steps,
-    divisor: if options.starting_reserves is none { 1 } else { options.steadiness },
+    is_trusted: options.starting_reserves is not none,
+    recent: [],
   }
 }
 
@@ -305,7 +308,7 @@ pub fn Planner.request(edit self, class: Int, amount: Int) -> Decision fails Req
 // Ends the period: what's unused perishes, the reserves move, and the whole capacity is free again.
 pub fn Planner.close_period(edit self) -> Report {
   claim @capacity == old @capacity and @values == old @values and @requests.is_empty()
-  claim @divisor == min(old @divisor + 1, @steadiness)
+  claim @recent.size == min((old @recent).size + 1, min(2 * @steadiness, 500))
   claim result.reserves == @reserves
   claim result.earned == (old @requests).sum(request => {
     if request.is_accepted { request.amount * @values[request.class] } else { 0 }
@@ -329,9 +332,6 @@ pub fn Planner.close_period(edit self) -> Report {
     if @values[i] == @values[i + 1] { reserve <= max(old @reserves[i], held_above(@reserves, i)) }
   }
 
-  // It does move, and by just this much.
-  claim every i in 0..@reserves.size { @ticks(i) == (old self).next_ticks(i) }
-
   proof earnings_are_limited(@requests, @values)
   prove accepted_from(@requests, 0) * @values[0] <= @capacity * @values[0]
   earned = @requests.sum(request => {
@@ -340,12 +340,10 @@ pub fn Planner.close_period(edit self) -> Report {
 
   proof no_choice_beats_the_best(@requests, @values, @capacity)
   lost = @loss(earned)
-  levels = @nudged_levels()
-  @reserves = levels.map(level => level.reserve)
-  @carries = levels.map(level => level.carry)
+  @remember_period()
+  @reserves = @next_reserves()
   @allowances = replay.full_allowances(@capacity, @reserves)
   @requests.clear()
-  if @divisor < @steadiness { @divisor += 1 }
   Report { reserves: @reserves, earned, lost }
 }
 
@@ -355,7 +353,7 @@ fn Planner.loss(self, earned: Int) -> Loss {
   claim result.includes(best_choice(@requests, @values, @capacity) - earned)
   claim result is :exactly(_) or @hindsight_steps < @requests.size * (@capacity + 1)
 
-  usable = @requests.filter(request => 1 <= request.amount <= @capacity)
+  usable = @usable_requests()
   items = usable.map(request => Item { amount: request.amount, unit_value: @values[request.class] })
   prove every item in items { @capacity * item.unit_value <= Int.max_value() } by {
     prove item.unit_value <= @values[0]
@@ -369,69 +367,66 @@ fn Planner.loss(self, earned: Int) -> Loss {
   :between(best.low - earned, best.high - earned)
 }
 
-fn Planner.nudged_levels(self) -> List<Level> {
-  claim result.size == @reserves.size
-  claim is_nested(result.map(level => level.reserve), @capacity)
-  claim every i, level in result {
-    is_between(level.reserve, @reserves[i], demand_above(@requests, i, @capacity))
+fn Planner.remember_period(edit self) {
+  claim identical(self, Planner { ..old self, recent: @recent })
+  claim @recent.size == min((old @recent).size + 1, nudge.span(@steadiness))
+
+  asks = @usable_requests().map(request => Ask { class: request.class, amount: request.amount })
+  if @recent.size == nudge.span(@steadiness) { _ = @recent.remove(0) }
+  @recent.push(replay.record(asks, @capacity, @values.size))
+}
+
+fn Planner.usable_requests(self) -> List<Request> {
+  @requests.filter(request => 1 <= request.amount <= @capacity)
+}
+
+fn Planner.next_reserves(self) -> List<Int> {
+  claim result.size == @reserves.size and is_nested(result, @capacity)
+  claim every i, reserve in result {
+    is_between(reserve, @reserves[i], demand_above(@requests, i, @capacity))
   }
 
-  claim every i, level in result {
-    if @values[i] == @values[i + 1] {
-      level.reserve <= @reserves[i] or (i > 0 and level.reserve == result[i - 1].reserve)
-    }
+  claim every i, reserve in result {
+    if @values[i] == @values[i + 1] { reserve <= max(@reserves[i], held_above(result, i)) }
   }
 
-  claim every i, level in result { level.ticks() == @next_ticks(i) }
+  demands = @demands()
+  prove every value in @values { @capacity * value <= Int.max_value() } by {
+    prove @capacity * value <= @capacity * @values[0]
+  }
+
+  evidence = Evidence {
+    capacity: @capacity,
+    values: @values,
+    reserves: @reserves,
+    demands,
+    recent: @recent,
+    span: nudge.span(@steadiness),
+    is_trusted: @is_trusted,
+  }
+
+  evidence.next_reserves()
+}
+
+// Returns the demand above each reserve, as far as the capacity.
+fn Planner.demands(self) -> List<Int> {
+  claim result.size == @reserves.size and is_nested(result, @capacity)
+  claim every i, demand in result { demand == @served(i) }
 
   asked = @asked_by_class()
-  pace = Pace { capacity: @capacity, divisor: @divisor }
-  var levels = List<Level>(), demand = Demand { amount: 0, value: 0 }
-  for i, reserve in @reserves {
-    invariant levels.size == i
-    invariant demand.amount == min(demand_above(@requests, i - 1, @capacity), @capacity)
-    invariant demand.amount >= 0
-    invariant demand.amount * @values[i] <= demand.value <= demand.amount * @values[0]
-    invariant demand.amount == @served(i - 1) and demand.value == @served_value(i - 1)
-    invariant every j, done in levels { done.ticks() == @next_ticks(j) }
-    invariant every j, done in levels {
-      0 <= done.reserve <= @capacity and every k in 0..j { levels[k].reserve <= done.reserve }
-    }
+  var demands = List<Int>(), total = 0
+  for i in 0..@reserves.size {
+    invariant demands.size == i
+      and total >= 0
+      and total == @served(i - 1)
+      and is_nested(demands, total)
+    invariant every j, demand in demands { demand == @served(j) }
 
-    invariant every j, done in levels {
-      is_between(done.reserve, @reserves[j], demand_above(@requests, j, @capacity))
-    }
-
-    invariant every j, done in levels {
-      if @values[j] == @values[j + 1] {
-        done.reserve <= @reserves[j] or (j > 0 and done.reserve == levels[j - 1].reserve)
-      }
-    }
-
-    amount = min(asked[i], @capacity - demand.amount)
-    prove amount * @values[i] <= amount * @values[0]
-    prove (demand.amount + amount) * @values[0] <= @capacity * @values[0]
-    demand = Demand { amount: demand.amount + amount, value: demand.value + amount * @values[i] }
-    prove demand.amount * @values[i + 1] <= demand.amount * @values[i]
-    prove demand.value * @capacity <= demand.amount * (@capacity * @values[0])
-    prove demand.amount * (@capacity * @values[0]) <= demand.amount * Int.max_value()
-    prove @values[i + 1] * @capacity <= @capacity * @values[0]
-    before = Level { reserve, carry: @carries[i] }
-    level = nudge.toward(before, demand, @values[i], @values[i + 1], pace)
-    prove before.ticks() == @ticks(i)
-    prove demand.amount == @served(i) and demand.value == @served_value(i)
-    prove level.ticks() == @nudged_alone(i)
-    prove nudge.whole_units(level.ticks()) == level.reserve
-    prove if levels.last() is some(inner) { nudge.whole_units(@next_ticks(i - 1)) == inner.reserve }
-
-    // A reserve includes the one before it, so it's pushed along if that one overtakes it.
-    levels.push(
-      if levels.last() is some(inner) and inner.reserve > level.reserve { inner } else { level }
-    )
-    prove levels[i].ticks() == @next_ticks(i)
+    total += min(asked[i], @capacity - total)
+    demands.push(total)
   }
 
-  levels
+  demands
 }
 
 // Adds up each class's demand, as far as the capacity. A request that's larger than the capacity
@@ -459,9 +454,25 @@ pub data Saved {
   steadiness: Int,
   hindsight_steps: Int,
   reserves: List<Int>,
-  carries: List<Carry>,
-  divisor: Int,
+  is_trusted: Bool? = none,
+  recent: List<List<Run>>? = none,
   requests: List<Request>,
+
+  // Files in the first form have these in place of `is_trusted` and `recent`.
+  carries: List<Carry>? = none,
+  divisor: Int? = none,
+}
+
+// The millionths of a unit that were rounded off a reserve.
+pub type Carry = Int where -500_000 <= it < 500_000
+
+// Returns this in today's form, or none if it's a damaged file in the first form. That form has no
+// past periods, so its reserves are trusted, unless its divisor shows that it hadn't any yet.
+fn Saved.upgraded(take self) -> Saved? {
+  if @carries is none and @divisor is none { return self }
+  divisor = try @divisor
+  if (try @carries).size != @reserves.size or not (1 <= divisor <= @steadiness) { return none }
+  Saved { ..self, is_trusted: divisor > 1, recent: [], carries: none, divisor: none }
 }
 
 pub Planner is Json
@@ -474,8 +485,8 @@ pub Planner is StandIn {
       steadiness: @steadiness,
       hindsight_steps: @hindsight_steps,
       reserves: @reserves,
-      carries: @carries,
-      divisor: @divisor,
+      is_trusted: @is_trusted,
+      recent: @recent,
       requests: @requests,
     }
   }
@@ -483,13 +494,19 @@ pub Planner is StandIn {
   rejection = "must be a planner whose settings, reserves and requests agree"
 
   // The requests are decided again, so a damaged file can't bring back a period that's oversold.
-  fn from_stand_in(take saved: Saved) -> Planner? {
+  fn from_stand_in(take file: Saved) -> Planner? {
     // Nothing is lost or made up, and whatever a planner saved is loaded as that same planner.
-    claim if result is some(loaded) { loaded.stand_in() == saved }
+    claim if result is some(loaded) { loaded.stand_in() == file.upgraded() }
     claim every original: Planner {
-      if original.stand_in() == saved { result is some(loaded) and identical(loaded, original) }
+      if original.stand_in() == file { result is some(loaded) and identical(loaded, original) }
     }
 
+    // In either form, the reserves and the open period are the file's.
+    claim if result is some(loaded) {
+      loaded.reserves == file.reserves and loaded.requests == file.requests
+    }
+
+    saved = try file.upgraded()
     spec whole = saved
     options = Options {
       starting_reserves: saved.reserves,
@@ -498,9 +515,10 @@ pub Planner is StandIn {
     }
 
     fresh = Planner(saved.capacity, saved.values, options) catch _ { return none }
-    if saved.carries.size != fresh.reserves.size { return none }
-    if not (1 <= saved.divisor <= fresh.steadiness) { return none }
-    var planner = Planner { ..fresh, carries: saved.carries, divisor: saved.divisor }
+    recent = try saved.recent
+    if recent.size > nudge.span(fresh.steadiness) { return none }
+    if recent.any(period => period.any(run => run.class >= fresh.values.size)) { return none }
+    var planner = Planner { ..fresh, is_trusted: try saved.is_trusted, recent }
     for at, request in saved.requests {
       invariant planner.stand_in() == Saved { ..whole, requests: whole.requests[..at] }
 
@@ -526,45 +544,6 @@ pub proof fn better_class_is_accepted_too(planner: Planner, class: Int, better: 
   claim if planner.decide(class, amount) is :accepted {
     planner.decide(better, amount) is :accepted
   }
-}
-
-// If the demand above went beyond a reserve, and the class just above it is worth more than the one
-// below, a close raises it. It goes to that demand, or else by at least capacity / divisor times
-// (upper - lower) / upper.
-pub proof fn reserve_that_was_too_small_rises(planner: Planner, i: Int) {
-  require 0 <= i < planner.reserves.size and planner.served(i) > planner.reserves[i]
-  require planner.values[i] > planner.values[i + 1]
-
-  spec upper = planner.values[i]
-  spec lower = planner.values[i + 1]
-  spec rise = planner.next_ticks(i) - planner.ticks(i)
-
-  claim rise > 0
-  claim planner.next_ticks(i) >= planner.served(i) * nudge.ticks_per_unit
-    or rise * planner.divisor * upper >= planner.capacity * (upper - lower) * nudge.ticks_per_unit
-
-  served_is_worth_at_least(planner, i)
-  spec mean = planner.served_value(i) * nudge.ticks_per_unit / planner.served(i)
-  spec pull = mean - lower * nudge.ticks_per_unit
-  spec step = nudge.step(pull, upper, planner.pace())
-  prove pull * planner.capacity >= planner.capacity * (upper - lower) * nudge.ticks_per_unit
-  prove planner.next_ticks(i) >= planner.served(i) * nudge.ticks_per_unit or rise >= step
-}
-
-// If the demand above fell short of a reserve, a close lowers it. It goes to that demand, or to the
-// reserve before it, or else by at least capacity / divisor times lower / upper.
-pub proof fn reserve_that_was_too_large_falls(planner: Planner, i: Int) {
-  require 0 <= i < planner.reserves.size and planner.served(i) < planner.reserves[i]
-
-  spec upper = planner.values[i]
-  spec lower = planner.values[i + 1]
-  spec fall = planner.ticks(i) - planner.next_ticks(i)
-  spec is_held_up = i > 0 and planner.next_ticks(i) == planner.next_ticks(i - 1)
-
-  claim is_held_up or fall > 0
-  claim is_held_up
-    or planner.next_ticks(i) == planner.served(i) * nudge.ticks_per_unit
-    or fall * planner.divisor * upper >= planner.capacity * lower * nudge.ticks_per_unit
 }
 
 // Whichever of the requests are marked as accepted, they earn no more than `best_choice` if they
@@ -643,39 +622,9 @@ pub spec fn demand_above(requests: [Request], last: Int, capacity: Int) -> Int {
   })
 }
 
-// Reserve i with the part of a unit that's carried over, in millionths.
-pub spec fn Planner.ticks(self, i: Int) -> Int {
-  (@reserves.get(i) else 0) * nudge.ticks_per_unit + (@carries.get(i) else 0)
-}
-
-// Where a close would put reserve i. That's where its own nudge takes it, unless the reserve before
-// it would then be a larger whole number.
-pub spec fn Planner.next_ticks(self, i: Int) -> Int {
-  decreases i
-
-  own = @nudged_alone(i)
-  if i <= 0 { return own }
-  inner = @next_ticks(i - 1)
-  if nudge.whole_units(inner) > nudge.whole_units(own) { inner } else { own }
-}
-
-spec fn Planner.nudged_alone(self, i: Int) -> Int {
-  upper = @values.get(i) else 0
-  lower = @values.get(i + 1) else 0
-  nudge.ticks_after(@ticks(i), @served(i), @served_value(i), upper, lower, @pace())
-}
-
-spec fn Planner.pace(self) -> Pace { Pace { capacity: @capacity, divisor: @divisor } }
-
 // How much of the demand from classes 0 to `last` the capacity could have served.
 pub spec fn Planner.served(self, last: Int) -> Int {
   min(demand_above(@requests, last, @capacity), @capacity)
-}
-
-// What that would have earned, with the better classes served first.
-spec fn Planner.served_value(self, last: Int) -> Int {
-  if not (0 <= last < @values.size) { return 0 }
-  @served_value(last - 1) + (@served(last) - @served(last - 1)) * @values[last]
 }
 
 spec fn demand_of(requests: [Request], class: Int, capacity: Int) -> Int {

@@ -77,24 +77,37 @@ test "closing reports what was earned, and frees the capacity" {
   expect planner.close_period().earned == 0
 }
 
-test "declined requests count as demand, and nudges shrink until they reach the steadiness" {
-  var planner = Planner(120, [2, 1], Options { steadiness: 3 })
-  expect run_period(edit planner, [100, 120]).reserves == [60]
-  expect planner.close_period().reserves == [30]
-  expect planner.close_period().reserves == [10]
-  expect run_period(edit planner, [100, 0]).reserves == [30]
+test "declined requests count as demand, until they're forgotten" {
+  var planner = Planner(120, [100, 1], Options { steadiness: 3 })
+  expect run_period(edit planner, [100, 120]).reserves == [100]
+  for _ in 0..5 { expect run_period(edit planner, [0, 120]).reserves == [100] }
+  expect run_period(edit planner, [0, 120]).reserves == [0]
 }
 
-test "starting reserves get small nudges from the first period" {
-  var planner = Planner(100, [2, 1], Options { starting_reserves: [40] })
-  expect planner.close_period().reserves == [39]
+test "starting reserves are trusted until the periods seen outweigh those that haven't been" {
+  (start, demand, periods) = each((40, 0, 42), (0, 40, 29))
+  var planner = Planner(100, [2, 1], Options { starting_reserves: [start] })
+  for period in 0..=periods {
+    _ = planner.request(1, 60)
+    reserves = run_period(edit planner, [demand, 40]).reserves
+    expect reserves == [if period < periods { start } else { demand }]
+  }
 }
 
+test "a reserve stays where moving wouldn't pay" {
+  var planner = Planner(20, [9, 5, 2], Options { starting_reserves: [0, 10], steadiness: 1 })
+  amounts = each([3, 7, 10], [0, 0, 0])
+  for _ in 0..10 { expect run_period(edit planner, amounts).reserves == [0, 10] }
+}
+
+// Class 1 never crowds class 0 out, so a first reserve of 0 has no reason to rise.
 test "steady demand gets exactly the room that it needs" {
-  var planner = Planner(20, [9, 5, 2], Options { starting_reserves: [each(0, 15), 15] })
+  (start, end) = each((0, 0), (15, 3))
+  var planner = Planner(20, [9, 5, 2], Options { starting_reserves: [start, 15] })
   for _ in 0..100 { _ = run_period(edit planner, [3, 7, 10]) }
   for _ in 0..10 {
-    expect run_period(edit planner, [3, 7, 10]).reserves == [3, 10]
+    report = run_period(edit planner, [3, 7, 10])
+    expect report.reserves == [end, 10] and report.lost == :exactly(0)
   }
 }
 
@@ -110,21 +123,8 @@ test "nothing is held for a class that's worth no more than the next" {
 }
 
 test "a reserve is pushed along by the one before it" {
-  var planner = Planner(100, [10, 5, 5], Options { starting_reserves: [50, 50], steadiness: 10 })
-  expect planner.close_period().reserves == [45, 45]
-}
-
-test "a reserve that's only equal to the one before it keeps its own carry" {
-  // The first falls by a tenth of a unit, and the second by a fifth.
-  var planner = Planner(100, [50, 5, 1], Options { starting_reserves: [50, 50], steadiness: 100 })
-  _ = planner.close_period()
-  expect planner.reserves == [50, 50] and planner.carries == [-100_000, -200_000]
-}
-
-test "a reserve that's pushed along takes the carry of the one before it" {
-  var planner = Planner(100, [50, 5, 5], Options { starting_reserves: [50, 50], steadiness: 100 })
-  _ = planner.close_period()
-  expect planner.reserves == [50, 50] and planner.carries == [-100_000, -100_000]
+  var planner = Planner(100, [10, 5, 5])
+  expect run_period(edit planner, [60, 0, 100]).reserves == [60, 60]
 }
 
 test "the largest capacities and values don't overflow" {

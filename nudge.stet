@@ -1,121 +1,233 @@
-// Moves the reserves after a period.
+// Moves the reserves after a period, to where the recent periods would have earned the most.
 //
-// A reserve's last unit earns something if the demand above reaches it, and costs a sale to the
-// next class either way. So a reserve that was reached rises by how much more the demand above was
-// worth than the next class, and one that wasn't falls by the next class's value. With two classes,
-// they balance where holding one more unit stops paying, which is where the chance of reaching the
-// reserve is the lower value over the higher one (Littlewood's rule). With more, the classes above
-// are treated as one class at their mean value, which is an approximation (as in EMSR-b).
+// What a reserve earns isn't smooth: one that's a unit short of a large request is worse than none.
+// So levels are tried all the way to the demand, and a reserve goes to the best in one move.
+
+import ./replay { Period }
 
 // An importer's `must not panic` is refused if a `proved require` calls `Int.max_value()`.
 const max_int = Int.max_value()
 
-// A nudge is often less than a unit, so reserves are tracked in millionths.
-pub const ticks_per_unit = 1_000_000
-const half_unit = ticks_per_unit / 2
-const max_ticks = i128(max_int) * ticks_per_unit
+// Whatever the steadiness, this limits the size of a saved planner and the time that a close takes.
+const max_span = 500
 
-// The ticks that were rounded away to make a reserve a whole number.
-pub type Carry = Int where -half_unit <= it < half_unit
+// The way from a reserve to the demand is tried in this many equal steps.
+const steps = 16
 
-pub data Level { reserve: Int, carry: Carry }
+// Returns how many periods a planner remembers.
+pub fn span(steadiness: Int) -> Int {
+  require steadiness >= 1
 
-// The demand from the classes above a reserve, as far as the capacity could have served it.
-pub data Demand { amount: Int, value: Int }
+  2 * min(steadiness, max_span / 2)
+}
 
-// A nudge is `capacity / divisor` units, times a ratio of values.
-pub data Pace { capacity: Int, divisor: Int } where capacity >= 0 and divisor >= 1
+// What a close knows.
+pub data Evidence {
+  capacity: Int,
+  values: [Int],
+  reserves: [Int],
 
-// Moves one reserve, which stands between a class worth `upper_value` and one worth `lower_value`.
-pub fn toward(
-  level: Level,
-  demand: Demand,
-  upper_value: Int,
-  lower_value: Int,
-  pace: Pace,
-) -> Level {
-  require upper_value >= 1 and lower_value >= 1
-  proved require 0 <= level.reserve and 0 <= demand.amount
-  proved require demand.value >= demand.amount * lower_value
+  // For each reserve, the demand above it in the period that's closing, as far as the capacity.
+  demands: [Int],
 
-  // A whole capacity, sold at the demand's mean value or the lower one, fits in an Int.
-  proved require demand.value * pace.capacity <= demand.amount * max_int
-  proved require lower_value * pace.capacity <= max_int
+  // At most `span` periods, ending with the one that's closing.
+  recent: [Period],
+  span: Int,
 
-  claim min(level.reserve, demand.amount) <= result.reserve <= max(level.reserve, demand.amount)
-  claim if upper_value == lower_value { result.reserve <= level.reserve }
-  claim result.ticks()
-    == ticks_after(level.ticks(), demand.amount, demand.value, upper_value, lower_value, pace)
+  // Whether the planner began with reserves that were chosen on grounds that it never saw.
+  is_trusted: Bool,
+}
 
-  from = i128(level.reserve) * ticks_per_unit + level.carry
-  target = i128(demand.amount) * ticks_per_unit
-  cost = i128(lower_value) * ticks_per_unit
+// Tries moving each reserve in turn, starting from the best plan so far.
+pub fn Evidence.next_reserves(self) -> List<Int> {
+  proved require @is_valid()
 
-  // Stopping at the demand lets a reserve settle when demand is steady, and keeps a large step
-  // safe.
-  if target > from and demand.amount > 0 {
-    // Swapping one sale for another at the same value gains nothing, and any better class is
-    // already provided for by the reserve before this one.
-    if upper_value == lower_value { return level }
-    mean_value = i128(demand.value) * ticks_per_unit / demand.amount
-    rounded(min(from + distance(mean_value - cost, upper_value, pace), target))
-  } else {
-    rounded(max(from - distance(cost, upper_value, pace), target))
+  claim @allows(result)
+
+  baseline = @earnings(@reserves)
+  var best = copy @reserves, best_gain = i128(0)
+  for i in 0..@reserves.size {
+    invariant @allows(best)
+
+    plans = @trials(best, i)
+    for plan in plans {
+      invariant @allows(best)
+
+      gain = @gain(plan, baseline)
+      if gain > best_gain {
+        best = plan
+        best_gain = gain
+      }
+    }
   }
+
+  best
 }
 
-// Turns a gain or a cost per unit into ticks. It's measured against the class just above and not
-// the best one, or a rare and very valuable class would bring the lower reserves to a standstill.
-// It's rounded up, so that no ratio of values is too small to move a reserve.
-fn distance(pull: i128, upper_value: Int, pace: Pace) -> i128 {
-  require pull >= 0 and upper_value >= 1
-  proved require pull * pace.capacity <= max_ticks
+// Returns plans that move reserve i, from the highest level down, so that a tie keeps more room.
+fn Evidence.trials(self, plan: [Int], i: Int) -> List<List<Int>> {
+  proved require @is_valid() and @allows(plan) and 0 <= i < plan.size
 
-  claim result <= max_ticks
-  claim result >= 0 and result == step(pull, upper_value, pace)
+  claim every trial in result { @allows(trial) }
 
-  scale = i128(upper_value) * pace.divisor
-  (pull * pace.capacity + scale - 1) / scale
+  low = max(@lowest(i), if i == 0 { 0 } else { plan[i - 1] })
+  high = @highest(i)
+  if low >= high { return [] }
+  var plans = List<List<Int>>(), untried = high
+  for step in reverse 0..steps + 1 {
+    invariant every trial in plans { @allows(trial) }
+
+    mark = low + ((high - low).mul_div(step, steps, :floor) else never)
+    if mark > untried { continue }
+    level = @trimmed(mark, plan[..i])
+    untried = level - 1
+    if level < low or level == plan[i] { continue }
+    plans.push(@moved(plan, i, level, 0))
+
+    // The later reserves include this one, so a move may only pay if they make it too.
+    plans.push_unique(@moved(plan, i, level, level - plan[i]))
+  }
+
+  plans
 }
 
-fn rounded(ticks: i128) -> Level {
-  require -half_unit <= ticks < max_ticks + half_unit
+fn Evidence.lowest(self, i: Int) -> Int {
+  proved require @is_valid() and 0 <= i < @reserves.size
 
-  claim result.ticks() == ticks
+  min(@reserves[i], @demands[i])
+}
 
-  reserve = (ticks + half_unit).floor_div(ticks_per_unit)
-  Level { reserve: Int(reserve), carry: Int(ticks - reserve * ticks_per_unit) }
+// Nothing is gained by turning a request away for another of the same value, and any better class
+// is provided for by the reserve before this one.
+fn Evidence.highest(self, i: Int) -> Int {
+  proved require @is_valid() and 0 <= i < @reserves.size
+
+  if @values[i] == @values[i + 1] { @reserves[i] } else { max(@reserves[i], @demands[i]) }
+}
+
+// Rounds a reserve down to the most that the whole requests above it needed in any recent period.
+// Without this, one just short of a large request would look best whenever the cheaper classes had
+// happened to leave a few units over.
+fn Evidence.trimmed(self, level: Int, reserves_before: [Int]) -> Int {
+  proved require level >= 0 and every reserve in reserves_before { 0 <= reserve <= level }
+
+  claim 0 <= result <= level
+
+  var spare = level
+  for period in @recent {
+    spare = min(spare, replay.spare(period, level, reserves_before))
+    if spare == 0 { break }
+  }
+
+  level - spare
+}
+
+// Puts reserve i at `level`, and shifts the later ones as far as their own demand lets them. Each
+// includes the one before it, so it's pushed along if that one overtakes it.
+fn Evidence.moved(self, plan: [Int], i: Int, level: Int, shift: Int) -> List<Int> {
+  proved require @is_valid() and @allows(plan) and 0 <= i < plan.size
+  proved require @lowest(i) <= level <= @highest(i) and (i == 0 or plan[i - 1] <= level)
+
+  claim @allows(result)
+
+  var next = copy plan[..i]
+  next.push(level)
+  for j in i + 1..plan.size {
+    invariant next.size == j and @allows_first(next)
+
+    shifted = plan[j] + shift.clamp(@lowest(j) - plan[j], @highest(j) - plan[j])
+    next.push(max(shifted, next[j - 1]))
+  }
+
+  next
+}
+
+// Returns how much more than `baseline` the plan would have earned, or 0 if it doesn't pay. The
+// latest period is counted `span` times, and each before it once less.
+fn Evidence.gain(self, plan: [Int], baseline: [Int]) -> i128 {
+  proved require @is_valid() and @allows(plan) and baseline.size == @recent.size
+
+  unseen = @span - @recent.size
+  var total = i128(0), worst = i128(0)
+  for at, earned in @earnings(plan) {
+    invariant -(1 << 74) * at <= total <= (1 << 74) * at and -(1 << 64) <= worst <= 0
+
+    gain = i128(earned) - baseline[at]
+    total += gain * (unseen + at + 1)
+    worst = min(worst, gain)
+  }
+
+  // A move has to pay even if the next period is like its worst. Otherwise a load that about breaks
+  // even would have room held after it comes, and given up just before it comes again.
+  total += worst * @span
+
+  // Trusted reserves stand in for the periods that haven't been seen. A doubt that's too large to
+  // count is far more than any total.
+  trust = if @is_trusted { unseen * (unseen + 1) / 2 } else { 0 }
+  doubt = @at_stake(plan).checked_mul(trust) else return 0
+  if total > doubt { total - doubt } else { 0 }
+}
+
+fn Evidence.earnings(self, plan: [Int]) -> List<Int> {
+  proved require @is_valid() and @allows(plan)
+
+  claim result.size == @recent.size
+
+  @recent.map(period => replay.earned(period, @capacity, plan, @values))
+}
+
+// Returns what the room that the plan moves is worth to the classes that it's taken from.
+fn Evidence.at_stake(self, plan: [Int]) -> i128 {
+  proved require @is_valid() and @allows(plan)
+
+  claim result >= 0
+
+  var total = i128(0)
+  for i, reserve in @reserves {
+    invariant 0 <= total <= i * max_int
+
+    value = if plan[i] < reserve { @values[i] } else { @values[i + 1] }
+    units = (plan[i] - reserve).abs()
+    prove units * value <= @capacity * value
+    total += units * value
+  }
+
+  total
 }
 
 // The claims above are written in terms of these definitions.
 
-pub spec fn Level.ticks(self) -> Int { @reserve * ticks_per_unit + @carry }
-
-// The whole number of units that's nearest, with a half going up.
-pub spec fn whole_units(ticks: Int) -> Int { (ticks + half_unit).floor_div(ticks_per_unit) }
-
-// Where a reserve that's at `from` ends up, if the demand above was `amount` units worth `value`.
-pub spec fn ticks_after(
-  from: Int,
-  amount: Int,
-  value: Int,
-  upper_value: Int,
-  lower_value: Int,
-  pace: Pace,
-) -> Int {
-  target = amount * ticks_per_unit
-  cost = lower_value * ticks_per_unit
-  if amount <= 0 or target <= from { return max(from - step(cost, upper_value, pace), target) }
-  if upper_value == lower_value { return from }
-  min(from + step(value * ticks_per_unit / amount - cost, upper_value, pace), target)
+pub spec fn Evidence.is_valid(self) -> Bool {
+  @capacity >= 0
+    and @values.size == @reserves.size + 1
+    and @demands.size == @reserves.size
+    and @recent.size <= @span <= max_span
+    and is_nested(@reserves, @capacity)
+    and is_nested(@demands, @capacity)
+    and every value in @values { value >= 1 and @capacity * value <= max_int }
+    and every period in @recent {
+      every run in period { run.class < @values.size }
+    }
 }
 
-// `capacity / divisor` times `pull / upper_value`, rounded up.
-pub spec fn step(pull: Int, upper_value: Int, pace: Pace) -> Int {
-  claim if pull >= 0 and upper_value >= 1 {
-    result * pace.divisor * upper_value >= pull * pace.capacity
-  }
+// Whether a close may leave these reserves.
+pub spec fn Evidence.allows(self, plan: [Int]) -> Bool {
+  plan.size == @reserves.size and @allows_first(plan)
+}
 
-  scale = max(upper_value * pace.divisor, 1)
-  (pull * pace.capacity + scale - 1) / scale
+spec fn Evidence.allows_first(self, plan: [Int]) -> Bool {
+  plan.size <= min(@reserves.size, min(@demands.size, @values.size - 1))
+    and is_nested(plan, @capacity)
+    and every i, level in plan {
+      min(@reserves[i], @demands[i]) <= level <= max(@reserves[i], @demands[i])
+        and if @values[i] == @values[i + 1] {
+          level <= @reserves[i] or (i > 0 and level == plan[i - 1])
+        }
+    }
+}
+
+spec fn is_nested(reserves: [Int], capacity: Int) -> Bool {
+  every i, reserve in reserves {
+    0 <= reserve <= capacity and every j in 0..i { reserves[j] <= reserve }
+  }
 }

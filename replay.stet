@@ -14,17 +14,20 @@ const grains_per_capacity = 50
 // Returns a record whose size is limited by the number of classes, however many requests there are.
 // Large requests keep their sizes and their order. The small ones between them are taken a grain at
 // a time, and evened out.
-pub fn record(asks: [Ask], capacity: Int) -> Period {
+pub fn record(asks: [Ask], capacity: Int, classes: Size) -> Period {
+  proved require every ask in asks { ask.class < classes }
+
+  claim every run in result { run.class < classes }
+
   grain = max(capacity / grains_per_capacity, 1)
-  var period = Period(), tallies = List<Tally>(), left = grain
+  var period = Period(), tallies = List.filled(classes, Tally {}), left = grain
   for ask in earliest(asks, capacity, grain) {
     if ask.amount > left {
       add_evenly(edit period, tallies)
-      tallies.clear()
+      tallies.fill(Tally {})
       left = grain
     }
 
-    tallies.grow_to(ask.class + 1, Tally { total: 0, count: 0 })
     tally = tallies[ask.class]
     tallies[ask.class] = Tally { total: tally.total + ask.amount, count: tally.count + 1 }
     left -= ask.amount
@@ -52,7 +55,7 @@ fn earliest(asks: [Ask], capacity: Int, grain: Int) -> List<Ask> {
 }
 
 // What one class asked for within a grain.
-data Tally { total: Int, count: Int } where 0 <= count <= total
+data Tally { total: Int = 0, count: Int = 0 } where 0 <= count <= total
 
 // Adds as many requests as each class made, with the same total, starting with the cheapest class.
 fn add_evenly(edit period: Period, tallies: [Tally]) {

@@ -4,7 +4,7 @@ import ./tests/demand { earned_with }
 const values: List<Int> = [9, 5, 2]
 
 fn recorded(requests: [(Int, Int)], capacity: Int) -> Period {
-  record(requests.map(((class, amount)) => Ask { class, amount }), capacity)
+  record(requests.map(((class, amount)) => Ask { class, amount }), capacity, values.size)
 }
 
 fn runs(requests: [(Int, Int)], capacity: Int) -> List<(Int, Int, Int)> {

@@ -1,13 +1,5 @@
 part of latecomers
 
-proof fn served_is_worth_at_least(planner: Planner, last: Int) {
-  require 0 <= last < planner.values.size
-
-  claim planner.served_value(last) >= planner.served(last) * planner.values[last]
-
-  if last > 0 { served_is_worth_at_least(planner, last - 1) }
-}
-
 // A request for nothing, or for more than the capacity, adds nothing to the best choice.
 proof fn only_usable_requests_count(requests: [Request], values: [Int], capacity: Int, room: Int) {
   require room <= capacity

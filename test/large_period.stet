@@ -22,6 +22,6 @@ fn main() {
   best = 9 * 300_000 + 5 * 400_000 + 2 * 300_000
   check(report.lost == :exactly(best - report.earned), "the value lost")
 
-  // Each rises by 20,000 units times its gain over the value above it: 4/9, and (47/7 - 2)/5.
-  check(report.reserves == [108_889, 418_857], "the reserves")
+  // One period isn't enough to overturn starting reserves.
+  check(report.reserves == [100_000, 400_000], "the reserves")
 }

@@ -1,5 +1,5 @@
 import json
-import latecomers { Options, Planner }
+import latecomers { Options, Planner, Report }
 
 type Class = Int where 0 <= it <= 2
 type Amount = Int where 0 <= it <= 12
@@ -30,7 +30,18 @@ const saved_planner = `{"capacity":10,"values":[9,2],"steadiness":50,"hindsight_
 test "a period carries on from where it was saved" {
   planner = json.decode<Planner>(saved_planner)
   expect planner.room_for(0) == 5 and planner.room_for(1) == 1
-  expect json.encode(planner) == saved_planner
+  expect json.encode(planner)
+    == saved_planner.replace(`"carries":[-250000],"divisor":3`, `"is_trusted":true,"recent":[]`)
+}
+
+test "a planner from the first form finishes its period" {
+  text = `{"capacity":10,"values":[90,20],"steadiness":50,"hindsight_steps":5000000,`
+    + `"reserves":[4],"carries":[0],"divisor":2,"requests":[`
+    + `{"class":1,"amount":5,"is_accepted":true},{"class":1,"amount":4,"is_accepted":false}]}`
+  var planner = json.decode<Planner>(text)
+  expect planner.room_for(1) == 1 and planner.room_for(0) == 5
+  expect planner.request(0, 4) == :accepted
+  expect planner.close_period() == Report { reserves: [4], earned: 460, lost: :exactly(0) }
 }
 
 test "a damaged planner is refused" {
