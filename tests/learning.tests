@@ -1,5 +1,5 @@
 // Checks that the reserves that are learned are good ones, which no claim says.
-import latecomers { Planner }
+import latecomers { Options, Planner }
 import random
 
 // Each class's demand is uniform in its range, and comes in single units, cheapest first.
@@ -81,4 +81,36 @@ test "it follows a change in demand, however long it has been settled" {
   expect planner.reserves == [30]
   for _ in 0..60 { _ = serve(edit planner, [0, 50]) }
   expect planner.reserves == [0]
+}
+
+test "a lower steadiness follows a change sooner, up or down" {
+  (before, after) = each((10, 30), (30, 10))
+  var last_wait = 0
+  for steadiness in [1, 5, 20, 50, 100, 250] {
+    var planner = Planner(50, [2, 1], Options { steadiness }), wait = 0
+    for _ in 0..500 { _ = serve(edit planner, [before, 50]) }
+    while planner.reserves != [after] {
+      _ = serve(edit planner, [after, 50])
+      wait += 1
+      expect wait <= 2 * steadiness
+    }
+
+    expect wait > last_wait
+    last_wait = wait
+  }
+}
+
+test "a higher steadiness wanders less" {
+  var last_distance = Int.max_value()
+  for steadiness in [1, 5, 20, 50, 150] {
+    var rng = random.new(6), planner = Planner(30, [2, 1], Options { steadiness }), distance = 0
+    for period in 0..800 {
+      before = planner.reserves[0]
+      _ = serve(edit planner, draw_demand(edit rng, [(0, 30), (30, 30)]))
+      if period >= 300 { distance += (planner.reserves[0] - before).abs() }
+    }
+
+    expect distance < last_distance
+    last_distance = distance
+  }
 }
