@@ -1,5 +1,7 @@
 import json
 import latecomers { Options, Planner, Report }
+import random
+import ./demand { asks, drawn_asks, run_period }
 
 type Class = Int where 0 <= it <= 2
 type Amount = Int where 0 <= it <= 12
@@ -58,4 +60,63 @@ test "a damaged planner is refused" {
   )
 
   expect json.decode<Planner>(saved_planner.replace(good, bad)) fails json.Error { .. }
+}
+
+test "reserves from the first form are trusted, unless that planner was new" {
+  divisor = each(1, 2, 50)
+  var planner =
+    json.decode<Planner>(saved_planner.replace(`"divisor":3`, `"divisor":` + "{divisor}"))
+  _ = run_period(edit planner, asks(1, 5, 1))
+  expect planner.reserves == [if divisor == 1 { 0 } else { 4 }]
+}
+
+// Users have files in this form too.
+const with_memory = `{"capacity":10,"values":[9,2],"steadiness":1,"hindsight_steps":1000,`
+  + `"reserves":[4],"is_trusted":false,"recent":[[],`
+  + `[{"class":1,"amount":5,"count":2},{"class":0,"amount":4,"count":1}]],"requests":[]}`
+
+test "a planner is saved with the periods that it remembers" {
+  var planner = Planner(10, [9, 2], Options { steadiness: 1, hindsight_steps: 1000 })
+  _ = planner.close_period()
+  _ = run_period(edit planner, asks(1, 2, 5) + asks(0, 1, 4))
+  expect json.encode(planner) == with_memory
+  expect json.encode(json.decode<Planner>(with_memory)) == with_memory
+}
+
+test "a damaged memory is refused" {
+  (good, bad) = each(
+    (`"class":1`, `"class":2`),
+    (`"amount":5`, `"amount":0`),
+    (`"count":2`, `"count":0`),
+    (`[[],`, `[[],[],`),
+    (`"recent"`, `"other"`),
+    (`"is_trusted"`, `"other"`),
+  )
+
+  expect json.decode<Planner>(with_memory.replace(good, bad)) fails json.Error { .. }
+}
+
+test "a planner that's saved every period learns the same, long after its memory is full" {
+  starting_reserves: List<Int>? = each(none, [100, 500])
+  var kept = Planner(1000, [9, 5, 2], Options { steadiness: 5, starting_reserves })
+  var rng = random.new(5), loaded = copy kept
+  for _ in 0..60 {
+    period = drawn_asks(edit rng, 2, 60, 1, 30)
+      + drawn_asks(edit rng, 1, 3, 1, 300)
+      + drawn_asks(edit rng, 0, 1, 0, 600)
+    loaded = json.decode<Planner>(json.encode(loaded))
+    expect run_period(edit loaded, period) == run_period(edit kept, period)
+    expect loaded.reserves == kept.reserves
+  }
+}
+
+test "a saved planner stops growing, whatever its steadiness" {
+  (steadiness, periods) = each((1, 2), (50, 100), (Int.max_value(), 500))
+  var planner = Planner(10, [9, 2], Options { steadiness }), sizes = List<Int>()
+  for _ in 0..3 {
+    for _ in 0..periods { _ = run_period(edit planner, asks(1, 10, 1) + asks(0, 1, 4)) }
+    sizes.push(json.encode(planner).size)
+  }
+
+  expect sizes.min() == sizes.max()
 }
