@@ -332,6 +332,11 @@ pub fn Planner.close_period(edit self) -> Report {
     if @values[i] == @values[i + 1] { reserve <= max(old @reserves[i], held_above(@reserves, i)) }
   }
 
+  // The first reserve is never moved to where it holds room, but too little for any recent request.
+  claim if @reserves.size > 0 and @reserves[0] != old @reserves[0] and @reserves[0] > 0 {
+    any period in @recent { replay.has_fitting_top_request(period, @reserves[0]) }
+  }
+
   proof earnings_are_limited(@requests, @values)
   prove accepted_from(@requests, 0) * @values[0] <= @capacity * @values[0]
   earned = @requests.sum(request => {
@@ -388,6 +393,10 @@ fn Planner.next_reserves(self) -> List<Int> {
 
   claim every i, reserve in result {
     if @values[i] == @values[i + 1] { reserve <= max(@reserves[i], held_above(result, i)) }
+  }
+
+  claim if result.size > 0 and result[0] != @reserves[0] and result[0] > 0 {
+    any period in @recent { replay.has_fitting_top_request(period, result[0]) }
   }
 
   demands = @demands()

@@ -44,14 +44,19 @@ pub fn Evidence.next_reserves(self) -> List<Int> {
 
   claim @allows(result)
 
+  // They move only if that pays.
+  claim result == @reserves or @gain(result, @earnings(@reserves)) > 0
+
   baseline = @earnings(@reserves)
   var best = copy @reserves, best_gain = i128(0)
   for i in 0..@reserves.size {
-    invariant @allows(best)
+    invariant @allows(best) and best_gain >= 0
+    invariant best == @reserves or @gain(best, baseline) > 0
 
     plans = @trials(best, i)
     for plan in plans {
-      invariant @allows(best)
+      invariant @allows(best) and best_gain >= 0
+      invariant best == @reserves or @gain(best, baseline) > 0
 
       gain = @gain(plan, baseline)
       if gain > best_gain {
@@ -112,9 +117,13 @@ fn Evidence.trimmed(self, level: Int, reserves_before: [Int]) -> Int {
   proved require level >= 0 and every reserve in reserves_before { 0 <= reserve <= level }
 
   claim 0 <= result <= level
+  claim if reserves_before.is_empty() { @is_of_use(result) }
 
   var spare = level
   for period in @recent {
+    invariant 0 <= spare <= level
+    invariant if reserves_before.is_empty() { @is_of_use(level - spare) }
+
     spare = min(spare, replay.spare(period, level, reserves_before))
     if spare == 0 { break }
   }
@@ -127,6 +136,7 @@ fn Evidence.trimmed(self, level: Int, reserves_before: [Int]) -> Int {
 fn Evidence.moved(self, plan: [Int], i: Int, level: Int, shift: Int) -> List<Int> {
   proved require @is_valid() and @allows(plan) and 0 <= i < plan.size
   proved require @lowest(i) <= level <= @highest(i) and (i == 0 or plan[i - 1] <= level)
+  proved require i > 0 or @is_of_use(level)
 
   claim @allows(result)
 
@@ -212,7 +222,14 @@ pub spec fn Evidence.is_valid(self) -> Bool {
 
 // Whether a close may leave these reserves.
 pub spec fn Evidence.allows(self, plan: [Int]) -> Bool {
-  plan.size == @reserves.size and @allows_first(plan)
+  plan.size == @reserves.size
+    and @allows_first(plan)
+    and (plan.is_empty() or plan[0] == @reserves[0] or @is_of_use(plan[0]))
+}
+
+spec fn Evidence.is_of_use(self, first_reserve: Int) -> Bool {
+  first_reserve == 0
+    or any period in @recent { replay.has_fitting_top_request(period, first_reserve) }
 }
 
 spec fn Evidence.allows_first(self, plan: [Int]) -> Bool {

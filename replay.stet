@@ -1,5 +1,8 @@
 // Keeps a short record of a period's requests, to replay with other reserves.
 
+// An importer's `must not panic` is refused if a `proved require` calls `Int.max_value()`.
+const max_int = Int.max_value()
+
 // A request that some reserve could have made room for.
 pub data Ask { class: Size, amount: Int } where amount >= 1
 
@@ -22,6 +25,10 @@ pub fn record(asks: [Ask], capacity: Int, classes: Size) -> Period {
   grain = max(capacity / grains_per_capacity, 1)
   var period = Period(), tallies = List.filled(classes, Tally {}), left = grain
   for ask in earliest(asks, capacity, grain) {
+    invariant tallies.size == classes and 0 <= grain - left <= max_int
+    invariant every tally in tallies { tally.total <= grain - left }
+    invariant every run in period { run.class < classes }
+
     if ask.amount > left {
       add_evenly(edit period, tallies)
       tallies.fill(Tally {})
@@ -41,6 +48,8 @@ pub fn record(asks: [Ask], capacity: Int, classes: Size) -> Period {
 // ones. A large one only counts as a grain, since the next may fit where it didn't.
 fn earliest(asks: [Ask], capacity: Int, grain: Int) -> List<Ask> {
   require grain >= 1
+
+  claim every ask in result { asks.has(ask) }
 
   var kept = List<Ask>(), budgets = Map<(Int, Bool), Int>()
   for ask in asks {
@@ -83,16 +92,44 @@ fn add(edit period: Period, run: Run) {
 
 // Returns what a planner with these reserves would have earned in the period.
 pub fn earned(period: Period, capacity: Int, reserves: [Int], values: [Int]) -> Int {
+  proved require capacity >= 0 and every reserve in reserves { 0 <= reserve <= capacity }
+  proved require values.size == reserves.size + 1
+  proved require every value in values { value >= 1 and capacity * value <= max_int }
+  proved require every run in period { run.class < values.size }
+
+  spec top = values.max() else 0
+
+  claim 0 <= result <= capacity * top
+
   var allowances = full_allowances(capacity, reserves), total = 0
-  for run in period { total += sell(edit allowances, run) * values[run.class] }
+  for run in period {
+    invariant allowances.size == values.size and allowances.all(left => 0 <= left <= capacity)
+    invariant 0 <= total <= (capacity - allowances[0]) * top
+
+    sold = sell(edit allowances, run)
+    prove 0 <= sold * values[run.class] <= sold * top
+    prove (capacity - allowances[0]) * top <= capacity * top
+    total += sold * values[run.class]
+  }
+
   total
 }
 
 // Returns how much of `room` the classes that share it could have done without. They're classes 0
 // to `reserves.size`, and `reserves` still has to fit inside it.
 pub fn spare(period: Period, room: Int, reserves: [Int]) -> Int {
+  proved require room >= 0 and every reserve in reserves { 0 <= reserve <= room }
+
+  claim 0 <= result <= room
+  claim if reserves.is_empty() and result < room { has_fitting_top_request(period, room - result) }
+
   var allowances = full_allowances(room, reserves)
   for run in period {
+    invariant allowances.size == reserves.size + 1 and allowances.all(left => 0 <= left <= room)
+    invariant if reserves.is_empty() and allowances[0] < room {
+      has_fitting_top_request(period, room - allowances[0])
+    }
+
     if run.class < allowances.size { _ = sell(edit allowances, run) }
   }
 
@@ -111,10 +148,20 @@ pub fn full_allowances(capacity: Int, reserves: [Int]) -> List<Int> {
 // Accepts as many of the run's requests as there's room for, and returns their total.
 fn sell(edit allowances: List<Int>, run: Run) -> Int {
   require run.class < allowances.size
+  proved require every allowance in allowances { allowance >= 0 }
+
+  claim result >= 0 and allowances.size == (old allowances).size
+  claim allowances[0] == old allowances[0] - result and (result == 0 or result >= run.amount)
+  claim every class, allowance in allowances { 0 <= allowance <= old allowances[class] }
 
   room = allowances[..run.class + 1].min() else never
   if run.amount > room { return 0 }
   sold = min(run.count, room / run.amount) * run.amount
   for edit allowance in allowances[..run.class + 1] { allowance -= sold }
   sold
+}
+
+// Whether class 0 made a request that this much room would hold.
+pub spec fn has_fitting_top_request(period: [Run], room: Int) -> Bool {
+  any run in period { run.class == 0 and run.amount <= room }
 }
