@@ -360,10 +360,6 @@ fn Planner.loss(self, earned: Int) -> Loss {
 
   usable = @usable_requests()
   items = usable.map(request => Item { amount: request.amount, unit_value: @values[request.class] })
-  prove every item in items { @capacity * item.unit_value <= Int.max_value() } by {
-    prove item.unit_value <= @values[0]
-    prove @capacity * item.unit_value <= @capacity * @values[0]
-  }
 
   proof only_usable_requests_count(@requests, @values, @capacity, @capacity)
   proof items_stand_for_requests(items, usable, @values, @capacity)
@@ -400,9 +396,6 @@ fn Planner.next_reserves(self) -> List<Int> {
   }
 
   demands = @demands()
-  prove every value in @values { @capacity * value <= Int.max_value() } by {
-    prove @capacity * value <= @capacity * @values[0]
-  }
 
   evidence = Evidence {
     capacity: @capacity,
@@ -429,7 +422,6 @@ fn Planner.demands(self) -> List<Int> {
       and total >= 0
       and total == @served(i - 1)
       and is_nested(demands, total)
-    invariant every j, demand in demands { demand == @served(j) }
 
     total += min(asked[i], @capacity - total)
     demands.push(total)

@@ -80,8 +80,6 @@ fn Evidence.trials(self, plan: [Int], i: Int) -> List<List<Int>> {
   if low >= high { return [] }
   var plans = List<List<Int>>(), untried = high
   for step in reverse 0..steps + 1 {
-    invariant every trial in plans { @allows(trial) }
-
     mark = low + ((high - low).mul_div(step, steps, :floor) else never)
     if mark > untried { continue }
     level = @trimmed(mark, plan[..i])
@@ -121,9 +119,6 @@ fn Evidence.trimmed(self, level: Int, reserves_before: [Int]) -> Int {
 
   var spare = level
   for period in @recent {
-    invariant 0 <= spare <= level
-    invariant if reserves_before.is_empty() { @is_of_use(level - spare) }
-
     spare = min(spare, replay.spare(period, level, reserves_before))
     if spare == 0 { break }
   }

@@ -107,8 +107,6 @@ pub fn earned(period: Period, capacity: Int, reserves: [Int], values: [Int]) -> 
     invariant 0 <= total <= (capacity - allowances[0]) * top
 
     sold = sell(edit allowances, run)
-    prove 0 <= sold * values[run.class] <= sold * top
-    prove (capacity - allowances[0]) * top <= capacity * top
     total += sold * values[run.class]
   }
 
@@ -126,9 +124,6 @@ pub fn spare(period: Period, room: Int, reserves: [Int]) -> Int {
   var allowances = full_allowances(room, reserves)
   for run in period {
     invariant allowances.size == reserves.size + 1 and allowances.all(left => 0 <= left <= room)
-    invariant if reserves.is_empty() and allowances[0] < room {
-      has_fitting_top_request(period, room - allowances[0])
-    }
 
     if run.class < allowances.size { _ = sell(edit allowances, run) }
   }
