@@ -5,6 +5,10 @@
   that it may not. So with two valuable requests for 6 in every period and a capacity of 10, a new
   planner holds 6, but one that starts at 10, or was saved there, stays at 10. Counting only the
   requests that fit together as demand would free it.
+- **How long does "has been paying" last?** I took it to mean the periods that are remembered. Room
+  for demand that comes less often than that is given up, as if the demand had stopped.
+- **May `steadiness` stop mattering above 250?** I took it that it may, since a saved planner would
+  otherwise grow for as long as a huge steadiness let it.
 
 ## Rules that must always hold
 1. The amounts accepted in a period never add up to more than the capacity.

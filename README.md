@@ -51,30 +51,48 @@ that's the demand that the planner learns from.
 
 ## How it learns
 `reserves[i]` is held for classes 0 to `i` together, so the classes below them may take at most
-`capacity - reserves[i]` between them. At each close, a reserve moves up if the demand above it went
-beyond it, and down if that fell short, but never past that demand. The more that demand is worth
-compared with the next class, the further it moves up. It moves down by less if the class just above
-is worth much more than the next. A request that's larger than the capacity doesn't count as demand.
+`capacity - reserves[i]` between them. The planner remembers the last 100 periods. At each close it
+replays them, request by request, and **moves each reserve to the level that would have earned the
+most, between where it is and that period's demand above it. If no level pays, it stays.**
 
-It can settle on the wrong amount, so keep an eye on `lost`. These are the worst cases found:
-- **A few large requests.** Reserves count units, and one that's just short of a request is no use
-  to it. With one valuable request for 10% of the capacity in half of the periods, the planner
-  earned 73% of what a fixed reserve would have. With one for 80%, it earned 49%.
-- **Steady demand from a much better class, above one whose demand comes and goes.** Too much is
-  held for the second. With values of 900, 20 and 19, it earned 86%.
+- The latest period counts 100 times, the one before it 99 times, and so on.
+- A move pays if it comes out ahead, even after the period that it loses most in is counted once
+  more, as if it came next.
+- The levels are 17 evenly spaced ones, each rounded down to the most of it that whole requests from
+  above would have needed in any of those periods. So a load of 800 gets 800 or nothing.
+- Reserves are tried in order, each both alone and with the later ones moving along. One between
+  classes of the same value rises only if it's pushed.
+
+A request that's larger than the capacity doesn't count as demand. Periods are remembered in short,
+as [NOTES.md](NOTES.md) describes, so a replay of many requests is approximate.
+
+On 300 drawn mixes of sizes, chances and values, the planner earned 99.7% of what the best fixed
+reserves on a grid did, on average, and 92% at worst. But it can't foresee demand, so keep an eye on
+`lost`. These are the worst cases found, each with a capacity of 1,000 and plenty of cheap requests:
+- **Demand that pays, but comes less often than the planner remembers.** Room is held for 100
+  periods, and given up just before it's needed. With values of 4,000 and 20, and 800 units asked
+  for in every 110th period, it earned 17% of what a fixed 800 would have, and 27% of what holding
+  nothing would. At the extreme it earns next to nothing. Set `steadiness` to at least half the
+  longest gap that you expect.
+- **Short seasons that about break even.** It holds room late in one, and gives it up before the
+  next. With values of 90 and 20, and a load of 800 in four periods running out of every 18, it
+  earned 67% of what holding nothing would have.
 
 | In `Options` | Default | What it sets |
 |-|-|-|
-| `starting_reserves` | all 0 | The first period's reserves. If you give them, nudges start at their smallest scale. |
-| `steadiness` | 50 | Nudges shrink from the scale of the whole capacity to 1/`steadiness` of it. Lower follows change sooner, and higher wanders less. Demand from a much better class can still raise a reserve a long way at once. |
+| `starting_reserves` | all 0 | The first period's reserves. If you give them, they're trusted: each period that the memory still lacks counts against a move, as if the room would have been sold to the class that it's taken from. |
+| `steadiness` | 50 | Half the number of periods that are remembered. Lower follows change sooner, and higher wanders less. Anything above 250 acts as 250, so that the memory has a limit. |
 | `hindsight_steps` | 5,000,000 | How long a close may search for the best choice in hindsight. |
 
 `lost` compares what was earned with the best choice of whole requests. It's `:exactly(value)`, or
 `:between(low, high)` if the search ran out of steps, and `lost.at_most()` gives one number either
 way. Expect a range when many amounts are different and can't quite fill the capacity, as with 100
 amounts in the millions, or 10,000 loads of 8,001 to 11,000 kg for a truck that takes 24,000. The
-default search took up to about half a second and 200 MB, and a period of a million small requests
-took about 0.1 s in all.
+default search took up to about half a second and 200 MB.
+
+A period of a million small requests in three classes took about 0.1 s in all, with the memory full.
+The saved planner was then up to 3 MB, or 14 MB at the highest steadiness. More classes cost more:
+a close of 300 requests took 0.1 s with 10 classes, and 0.5 s with 30.
 
 ## What's proved
 **Decisions**
@@ -88,12 +106,10 @@ took about 0.1 s in all.
 **Reserves**
 - They're whole numbers from 0 to the capacity, and stay nested in class order.
 - They change only when a period closes, and never move away from the demand above or past it.
-- They do move. One that the demand above went beyond rises, unless it's already the whole capacity
-  or the classes on either side of it have the same value. One that the demand fell short of falls,
-  unless the reserve before it holds it up.
 - One between two classes of the same value rises only as far as the reserve before it pushes it.
-- Each nudge has the size that [nudge.stet](nudge.stet) defines. Nudges are counted in millionths of
-  a unit, so the whole number may take several periods to change.
+- They move only if the planner's own count says that it pays. That count is only tested.
+- The first reserve is only ever moved to 0, or to a level that would hold a remembered request from
+  class 0. So if those are all for 800, it's never moved to 796.
 
 **Reports**
 - `earned` is the value of the accepted requests.
@@ -107,16 +123,24 @@ took about 0.1 s in all.
 - A setup or a request fails only if it's bad, and the error names something that's wrong with it.
 - A planner that's saved as JSON is loaded as the same planner. Any planner that loads keeps the
   rules above, even if its file was edited.
+- It remembers at most twice `steadiness` periods, and never more than 500.
 - No call panics or loops forever, with numbers of any size, so a program that says `must not panic`
   can use it. The proofs don't cover running out of memory, or how long a call takes.
 
 ## What's only tested
+- That reserves do move, up and down, by the rule above. It's compared with a slow model, in full
+  for two classes and in part for three.
+- That a replay earns what a planner would have, or close to it for a shortened period.
+- That a regular load that pays for its room isn't declined, and that a lower `steadiness` follows
+  change sooner and a higher one wanders less.
 - That the reserves settle at good levels. In three simulations, with three classes and a uniformly
   random number of one-unit requests from each, the planner earns at least 98% of what the best
-  fixed reserves would have. Other demand can do much worse, as described above.
+  fixed reserves would have. With large loads of drawn sizes, chances and values, it earns at least
+  95% of the better of holding for them and not. Other demand can do much worse, as described above.
 - That the search stops after `hindsight_steps`, and that it needs few steps in some common cases.
   No proof says how narrow a range is, or that more steps never widen it.
 - The defaults in `Options`, and the text that a loss is shown as.
-- That a file in today's saved form still loads.
+- That files in today's saved form and the one before it still load.
+- That a remembered period is short, and that a period of a million requests takes at most 2 s.
 
 The times, the memory and the percentages in "How it learns" were measured by hand.
