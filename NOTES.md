@@ -36,7 +36,7 @@
   Two classes may have the same value, and then the one that's listed first ranks higher.
 - Demand that equals a reserve leaves it where it is.
 - If several levels would pay equally well, a reserve that moves takes the highest that was tried.
-- A period with no requests takes a place in memory like any other, so don't close one for a day off.
+- A period with no requests is remembered like any other, so don't close one for a day off.
 - A period is remembered in short. Small requests that come together, up to 1/50 of the capacity in
   all, are evened out within each class and replayed cheapest first. A class's small requests are
   kept until they could fill the capacity, and so are its larger ones, each counted as that 1/50.

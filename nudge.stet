@@ -130,8 +130,11 @@ fn Evidence.trimmed(self, level: Int, reserves_before: [Int]) -> Int {
 // includes the one before it, so it's pushed along if that one overtakes it.
 fn Evidence.moved(self, plan: [Int], i: Int, level: Int, shift: Int) -> List<Int> {
   proved require @is_valid() and @allows(plan) and 0 <= i < plan.size
-  proved require @lowest(i) <= level <= @highest(i) and (i == 0 or plan[i - 1] <= level)
-  proved require i > 0 or @is_of_use(level)
+  proved require if i == 0 { @is_of_use(level) } else { plan[i - 1] <= level }
+
+  // Calling `lowest` and `highest` here would get an importer's `must not panic` refused.
+  proved require min(@reserves[i], @demands[i]) <= level <= max(@reserves[i], @demands[i])
+  proved require @values[i] != @values[i + 1] or level <= @reserves[i]
 
   claim @allows(result)
 
