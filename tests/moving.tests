@@ -103,3 +103,23 @@ test "reserves fall together when neither would gain by falling alone" {
 
   expect planner.reserves == [0, 10]
 }
+
+test "the third reserve rises" {
+  var planner = Planner(10, [90, 80, 70, 20])
+  _ = run_period(edit planner, [(3, 5), (3, 4), (2, 4)])
+  expect planner.reserves == [0, 0, 4]
+}
+
+test "the second reserve is rounded down to whole requests" {
+  var planner = Planner(1000, [90, 80, 20])
+  _ = run_period(edit planner, asks(2, 1000, 1) + asks(1, 2, 600))
+  expect planner.reserves == [0, 600]
+}
+
+// The reserves after the loads' own are pushed along by it.
+test "any reserve rises, and is rounded down to whole requests, however many come before it" {
+  class = each(0..6)
+  var planner = Planner(1000, [90, 88, 86, 84, 82, 80, 20])
+  _ = run_period(edit planner, asks(6, 1000, 1) + asks(class, 2, 600))
+  expect planner.reserves == List.filled(class, 0) + List.filled(6 - class, 600)
+}
