@@ -18,6 +18,9 @@ import ./replay { Ask }
 
 pub type Run = replay.Run
 
+// A period has to start by this number, so that its requests' numbers all fit in an Int.
+const max_first_number = Int.max_value() - (1 << 56)
+
 pub data Options {
   // The reserves for the first period. Without them, nothing is held back at first.
   starting_reserves: List<Int>? = none,
@@ -105,12 +108,35 @@ RequestError is Shown {
   }
 }
 
+pub type NumberError = never_given | period_closed
+
+NumberError is Shown {
+  fn text(self) -> Text {
+    match self {
+      :never_given => "no request has been given that number"
+      :period_closed => "that request's period has closed"
+    }
+  }
+}
+
 pub type Decision = accepted | declined(Reason)
 
 // A request is declined as `reserved` if it fits, but the room is held for more valuable classes.
 pub type Reason = full | reserved
 
+// A request's number, and the answer that it got when it was made.
+pub data Booking { number: Int, answer: Answer }
+
+pub type Answer = accepted | declined(Reason)
+
+// How a request of the open period stands now.
+pub type Status = accepted | declined
+
 pub data Request { class: Size, amount: Int, is_accepted: Bool } where amount >= 0
+
+fn Request.status(self) -> Status {
+  if @is_accepted { :accepted } else { :declined }
+}
 
 pub type Planner {
   pub readonly capacity: Int,
@@ -121,6 +147,9 @@ pub type Planner {
 
   // This period's requests, in the order that they came.
   pub readonly requests: List<Request>,
+
+  // The number of this period's first request. The others count on from it.
+  pub readonly first_number: Int,
 
   // For each class, how much more it and the classes below it may take between them.
   allowances: List<Int>,
@@ -141,6 +170,7 @@ pub type Planner {
   claim @capacity >= 0 and @capacity * @values[0] <= Int.max_value() and @hindsight_steps >= 0
   claim is_nested(@reserves, @capacity)
   claim every request in @requests { request.class < @values.size }
+  claim 1 <= @first_number <= max_first_number
 
   // Accepted amounts never exceed the capacity, and never take what's held for better classes.
   claim accepted_from(@requests, 0) <= @capacity
@@ -160,7 +190,8 @@ pub type Planner {
   // Reserves change only between periods.
   claim every pub method except [close_period] { @reserves == old @reserves }
 
-  // So does the rest of what was learned, and the settings never change.
+  // So do the numbering and the rest of what was learned, and the settings never change.
+  claim every pub method except [close_period] { @first_number == old @first_number }
   claim every pub method except [close_period] { @recent == old @recent }
   claim every pub method {
     @capacity == old @capacity
@@ -223,6 +254,7 @@ pub fn Planner.new(capacity: Int, values: [Int], options: Options = Options {}) 
       and result.steadiness == options.steadiness
       and result.hindsight_steps == options.hindsight_steps
       and result.requests.is_empty()
+      and result.first_number == 1
       and result.recent.is_empty()
   }
 
@@ -250,6 +282,7 @@ pub fn Planner.new(capacity: Int, values: [Int], options: Options = Options {}) 
     values: copy values,
     reserves,
     requests: [],
+    first_number: 1,
     allowances,
     steadiness: options.steadiness,
     hindsight_steps: options.hindsight_steps,
@@ -295,20 +328,69 @@ pub fn Planner.request(edit self, class: Int, amount: Int) -> Decision fails Req
     @requests == old @requests + [Request { class, amount, is_accepted: result is :accepted }]
   }
 
-  decision = @decide(class, amount)
-  is_accepted = decision is :accepted
+  match @book(class, amount).answer {
+    :accepted => :accepted
+    :declined(reason) => :declined(reason)
+  }
+}
+
+// Makes a request as `request` does, and also returns its number.
+pub fn Planner.book(edit self, class: Int, amount: Int) -> Booking fails RequestError {
+  claim fails == not (0 <= class < @values.size and amount >= 0)
+  claim (fails :unknown_class) == not (0 <= class < @values.size)
+  claim if fails { identical(self, old self) }
+  claim if succeeds { result.number == @first_number + (old @requests).size }
+  claim if succeeds {
+    match (old self).decide(class, amount) {
+      :accepted => result.answer == :accepted
+      :declined(reason) => result.answer == :declined(reason)
+    }
+  }
+
+  claim if succeeds {
+    @requests
+      == old @requests + [Request { class, amount, is_accepted: result.answer is :accepted }]
+  }
+
+  answer: Answer = match @decide(class, amount) {
+    :accepted => :accepted
+    :declined(reason) => :declined(reason)
+  }
+
+  number = @first_number + @requests.size
+  is_accepted = answer is :accepted
   if is_accepted {
     for edit allowance in @allowances[..class + 1] { allowance -= amount }
   }
 
   @requests.push(Request { class, amount, is_accepted })
-  decision
+  Booking { number, answer }
+}
+
+// Returns how a request of the open period stands.
+pub fn Planner.status(self, number: Int) -> Status fails NumberError {
+  claim (fails :never_given) == not (1 <= number < @first_number + @requests.size)
+  claim (fails :period_closed) == (1 <= number < @first_number)
+  claim if succeeds {
+    (result is :accepted) == @requests[number - @first_number].is_accepted
+  }
+
+  @requests[@position(number)].status()
+}
+
+fn Planner.position(self, number: Int) -> Int fails NumberError {
+  if not (1 <= number < @first_number + @requests.size) { fail :never_given }
+  if number < @first_number { fail :period_closed }
+  number - @first_number
 }
 
 // Ends the period: what's unused perishes, the reserves move, and the whole capacity is free again.
 pub fn Planner.close_period(edit self) -> Report {
+  spec next_number = old @first_number + (old @requests).size
+
   claim @capacity == old @capacity and @values == old @values and @requests.is_empty()
   claim @recent.size == min((old @recent).size + 1, min(2 * @steadiness, 500))
+  claim @first_number == if next_number <= max_first_number { next_number } else { 1 }
   claim result.reserves == @reserves
   claim result.earned == (old @requests).sum(request => {
     if request.is_accepted { request.amount * @values[request.class] } else { 0 }
@@ -348,6 +430,8 @@ pub fn Planner.close_period(edit self) -> Report {
   @remember_period()
   @reserves = @next_reserves()
   @allowances = replay.full_allowances(@capacity, @reserves)
+  next = @first_number + @requests.size
+  @first_number = if next <= max_first_number { next } else { 1 }
   @requests.clear()
   Report { reserves: @reserves, earned, lost }
 }
@@ -459,10 +543,15 @@ pub data Saved {
   recent: List<List<Run>>? = none,
   requests: List<Request>,
 
+  // Files from before requests had numbers lack this.
+  first_number: Int = 1,
+
   // Files in the first form have these in place of `is_trusted` and `recent`.
   carries: List<Carry>? = none,
   divisor: Int? = none,
 }
+
+pub Saved is Json { omits_defaults = true }
 
 // The millionths of a unit that were rounded off a reserve.
 pub type Carry = Int where -500_000 <= it < 500_000
@@ -489,6 +578,7 @@ pub Planner is StandIn {
       is_trusted: @is_trusted,
       recent: @recent,
       requests: @requests,
+      first_number: @first_number,
     }
   }
 
@@ -519,7 +609,9 @@ pub Planner is StandIn {
     recent = try saved.recent
     if recent.size > nudge.span(fresh.steadiness) { return none }
     if recent.any(period => period.any(run => run.class >= fresh.values.size)) { return none }
-    var planner = Planner { ..fresh, is_trusted: try saved.is_trusted, recent }
+    first_number = saved.first_number
+    if not (1 <= first_number <= max_first_number) { return none }
+    var planner = Planner { ..fresh, is_trusted: try saved.is_trusted, recent, first_number }
     for at, request in saved.requests {
       invariant planner.stand_in() == Saved { ..whole, requests: whole.requests[..at] }
 

@@ -79,7 +79,8 @@ test "a planner is saved with the periods that it remembers" {
   var planner = Planner(10, [9, 2], Options { steadiness: 1, hindsight_steps: 1000 })
   _ = planner.close_period()
   _ = run_period(edit planner, asks(1, 2, 5) + asks(0, 1, 4))
-  expect json.encode(planner) == with_memory
+  expect json.encode(planner)
+    == with_memory.replace(`"requests":[]`, `"requests":[],"first_number":4`)
   expect json.encode(json.decode<Planner>(with_memory)) == with_memory
 }
 
@@ -110,13 +111,38 @@ test "a planner that's saved every period learns the same, long after its memory
   }
 }
 
-test "a saved planner stops growing, whatever its steadiness" {
+test "a saved planner stops growing, but for the count's digits, whatever its steadiness" {
   (steadiness, periods) = each((1, 2), (50, 100), (Int.max_value(), 500))
   var planner = Planner(10, [9, 2], Options { steadiness }), sizes = List<Int>()
   for _ in 0..3 {
     for _ in 0..periods { _ = run_period(edit planner, asks(1, 10, 1) + asks(0, 1, 4)) }
-    sizes.push(json.encode(planner).size)
+    sizes.push(json.encode(planner).size - "{planner.first_number}".size)
   }
 
   expect sizes.min() == sizes.max()
+}
+
+fn starting_at(first_number: Int) -> Text {
+  with_memory.replace(`"requests":[]`, `"requests":[],"first_number":` + "{first_number}")
+}
+
+test "a file from before requests had numbers has them counted from 1" {
+  var planner = json.decode<Planner>(saved_planner)
+  expect planner.status(1) == :accepted
+  expect planner.book(0, 1).number == 2
+  planner = json.decode<Planner>(with_memory)
+  expect planner.book(0, 1).number == 1
+}
+
+test "a first number that no planner could have is refused" {
+  expect json.decode<Planner>(starting_at(each(-1, 0, Int.max_value()))) fails json.Error { .. }
+}
+
+test "when the numbers run out, a close starts them again" {
+  last_start = Int.max_value() - (1 << 56)
+  var planner = json.decode<Planner>(starting_at(last_start - 1))
+  for number in [last_start - 1, last_start, 1] {
+    expect planner.book(0, 1).number == number
+    _ = planner.close_period()
+  }
 }
