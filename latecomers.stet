@@ -108,13 +108,14 @@ RequestError is Shown {
   }
 }
 
-pub type NumberError = never_given | period_closed
+pub type NumberError = never_given | period_closed | already_cancelled
 
 NumberError is Shown {
   fn text(self) -> Text {
     match self {
       :never_given => "no request has been given that number"
       :period_closed => "that request's period has closed"
+      :already_cancelled => "that request is already cancelled"
     }
   }
 }
@@ -130,13 +131,26 @@ pub data Booking { number: Int, answer: Answer }
 pub type Answer = accepted | declined(Reason)
 
 // How a request of the open period stands now.
-pub type Status = accepted | declined
+pub type Status = accepted | declined | cancelled
 
-pub data Request { class: Size, amount: Int, is_accepted: Bool } where amount >= 0
+pub data Request {
+  class: Size,
+  amount: Int,
+
+  // Whether it stands accepted now.
+  is_accepted: Bool,
+  is_cancelled: Bool = false,
+} where amount >= 0 and not (is_accepted and is_cancelled)
+
+pub Request is Json { omits_defaults = true }
 
 fn Request.status(self) -> Status {
+  if @is_cancelled { return :cancelled }
   if @is_accepted { :accepted } else { :declined }
 }
+
+// The period's request at this position was cancelled, when `after` requests had been made.
+pub data Cancellation { position: Size, after: Size } where position < after
 
 pub type Planner {
   pub readonly capacity: Int,
@@ -150,6 +164,9 @@ pub type Planner {
 
   // The number of this period's first request. The others count on from it.
   pub readonly first_number: Int,
+
+  // In the order that they came. They're kept so that a load can decide the period again.
+  cancellations: List<Cancellation>,
 
   // For each class, how much more it and the classes below it may take between them.
   allowances: List<Int>,
@@ -177,9 +194,11 @@ pub type Planner {
   claim every i, reserve in @reserves { accepted_from(@requests, i + 1) <= @capacity - reserve }
 
   // Each request was accepted just if there was room for it when it came.
-  claim every i, request in @requests {
-    request.is_accepted
-      == leaves_room(@requests[..i], @reserves, @capacity, request.class, request.amount)
+  claim if @cancellations.is_empty() {
+    every i, request in @requests {
+      request.is_accepted
+        == leaves_room(@requests[..i], @reserves, @capacity, request.class, request.amount)
+    }
   }
 
   claim @allowances.size == @values.size
@@ -283,6 +302,7 @@ pub fn Planner.new(capacity: Int, values: [Int], options: Options = Options {}) 
     reserves,
     requests: [],
     first_number: 1,
+    cancellations: [],
     allowances,
     steadiness: options.steadiness,
     hindsight_steps: options.hindsight_steps,
@@ -371,11 +391,35 @@ pub fn Planner.book(edit self, class: Int, amount: Int) -> Booking fails Request
 pub fn Planner.status(self, number: Int) -> Status fails NumberError {
   claim (fails :never_given) == not (1 <= number < @first_number + @requests.size)
   claim (fails :period_closed) == (1 <= number < @first_number)
+  claim never fails :already_cancelled
   claim if succeeds {
     (result is :accepted) == @requests[number - @first_number].is_accepted
   }
 
+  claim if succeeds {
+    (result is :cancelled) == @requests[number - @first_number].is_cancelled
+  }
+
   @requests[@position(number)].status()
+}
+
+// Cancels a request of the open period, and frees any room that it had.
+pub fn Planner.cancel(edit self, number: Int) fails NumberError {
+  claim (fails :never_given) == not (1 <= number < @first_number + @requests.size)
+  claim (fails :period_closed) == (1 <= number < @first_number)
+  claim (fails :already_cancelled)
+    == ((old @requests).get(number - @first_number) is some(request) and request.is_cancelled)
+  claim if fails { identical(self, old self) }
+
+  position = @position(number)
+  request = @requests[position]
+  if request.is_cancelled { fail :already_cancelled }
+  if request.is_accepted {
+    for edit allowance in @allowances[..request.class + 1] { allowance += request.amount }
+  }
+
+  @requests[position] = Request { ..request, is_accepted: false, is_cancelled: true }
+  @cancellations.push(Cancellation { position, after: @requests.size })
 }
 
 fn Planner.position(self, number: Int) -> Int fails NumberError {
@@ -433,6 +477,7 @@ pub fn Planner.close_period(edit self) -> Report {
   next = @first_number + @requests.size
   @first_number = if next <= max_first_number { next } else { 1 }
   @requests.clear()
+  @cancellations.clear()
   Report { reserves: @reserves, earned, lost }
 }
 
@@ -462,7 +507,7 @@ fn Planner.remember_period(edit self) {
 }
 
 fn Planner.usable_requests(self) -> List<Request> {
-  @requests.filter(request => 1 <= request.amount <= @capacity)
+  @requests.filter(request => not request.is_cancelled and 1 <= request.amount <= @capacity)
 }
 
 fn Planner.next_reserves(self) -> List<Int> {
@@ -515,7 +560,7 @@ fn Planner.demands(self) -> List<Int> {
 }
 
 // Adds up each class's demand, as far as the capacity. A request that's larger than the capacity
-// is left out, since no reserve could have made room for it.
+// is left out, since no reserve could have made room for it, and so is one that's cancelled.
 fn Planner.asked_by_class(self) -> List<Int> {
   claim result.size == @values.size
   claim every class, total in result {
@@ -524,7 +569,7 @@ fn Planner.asked_by_class(self) -> List<Int> {
 
   var asked = List.filled(@values.size, 0)
   for request in @requests {
-    if request.amount <= @capacity {
+    if not request.is_cancelled and request.amount <= @capacity {
       asked[request.class] += min(request.amount, @capacity - asked[request.class])
     }
   }
@@ -543,8 +588,9 @@ pub data Saved {
   recent: List<List<Run>>? = none,
   requests: List<Request>,
 
-  // Files from before requests had numbers lack this.
+  // Files from before requests had numbers lack these.
   first_number: Int = 1,
+  cancellations: List<Cancellation> = [],
 
   // Files in the first form have these in place of `is_trusted` and `recent`.
   carries: List<Carry>? = none,
@@ -579,6 +625,7 @@ pub Planner is StandIn {
       recent: @recent,
       requests: @requests,
       first_number: @first_number,
+      cancellations: @cancellations,
     }
   }
 
@@ -612,15 +659,25 @@ pub Planner is StandIn {
     first_number = saved.first_number
     if not (1 <= first_number <= max_first_number) { return none }
     var planner = Planner { ..fresh, is_trusted: try saved.is_trusted, recent, first_number }
-    for at, request in saved.requests {
-      invariant planner.stand_in() == Saved { ..whole, requests: whole.requests[..at] }
-
-      decision = planner.request(request.class, request.amount) catch _ { return none }
-      if (decision is :accepted) != request.is_accepted { return none }
-    }
-
+    if not planner.redo(saved.requests, saved.cancellations) { return none }
+    if planner.requests != saved.requests { return none }
     planner
   }
+}
+
+// Makes these requests and cancellations in the order that they came. Returns false if they
+// couldn't have been made.
+fn Planner.redo(edit self, requests: [Request], cancellations: [Cancellation]) -> Bool {
+  for _ in 0..requests.size + cancellations.size {
+    if cancellations.get(@cancellations.size) is some(next) and next.after == @requests.size {
+      @cancel(@first_number + next.position) catch _ { return false }
+    } else {
+      request = requests.get(@requests.size) else return false
+      _ = @book(request.class, request.amount) catch _ { return false }
+    }
+  }
+
+  true
 }
 
 // A planner that's saved as JSON is loaded as the same planner.
@@ -690,11 +747,12 @@ pub spec fn accepted_from(requests: [Request], class: Int) -> Int {
 }
 
 // The most that whole requests could earn in this much room, by trying each one both in and out.
+// Here and below, a cancelled request doesn't count.
 pub spec fn best_choice(requests: [Request], values: [Int], room: Int) -> Int {
   last = requests.last() else return 0
   others = requests[..requests.size - 1]
   without = best_choice(others, values, room)
-  if last.amount > room { return without }
+  if last.is_cancelled or last.amount > room { return without }
   value = last.amount * (values.get(last.class) else 0)
   max(without, best_choice(others, values, room - last.amount) + value)
 }
@@ -708,7 +766,7 @@ pub spec fn Loss.includes(self, loss: Int) -> Bool {
 
 // The total that classes 0 to `last` asked for, in requests that the capacity could hold.
 pub spec fn demand_above(requests: [Request], last: Int, capacity: Int) -> Int {
-  requests.sum(request => if request.class <= last and request.amount <= capacity {
+  requests.sum(request => if request.class <= last and request.counts_in(capacity) {
     request.amount
   } else {
     0
@@ -721,11 +779,15 @@ pub spec fn Planner.served(self, last: Int) -> Int {
 }
 
 spec fn demand_of(requests: [Request], class: Int, capacity: Int) -> Int {
-  requests.sum(request => if request.class == class and request.amount <= capacity {
+  requests.sum(request => if request.class == class and request.counts_in(capacity) {
     request.amount
   } else {
     0
   })
+}
+
+pub spec fn Request.counts_in(self, capacity: Int) -> Bool {
+  not @is_cancelled and @amount <= capacity
 }
 
 spec fn is_between(x: Int, a: Int, b: Int) -> Bool { min(a, b) <= x <= max(a, b) }

@@ -1,11 +1,15 @@
 part of latecomers
 
-// A request for nothing, or for more than the capacity, adds nothing to the best choice.
+// A request that's cancelled, for nothing, or for more than the capacity adds nothing to the best
+// choice.
 proof fn only_usable_requests_count(requests: [Request], values: [Int], capacity: Int, room: Int) {
   require room <= capacity
 
-  claim best_choice(requests.filter(request => 1 <= request.amount <= capacity), values, room)
-    == best_choice(requests, values, room)
+  claim best_choice(
+    requests.filter(request => not request.is_cancelled and 1 <= request.amount <= capacity),
+    values,
+    room,
+  ) == best_choice(requests, values, room)
 
   if requests.last() is some(last) {
     others = requests[..requests.size - 1]
@@ -17,7 +21,9 @@ proof fn only_usable_requests_count(requests: [Request], values: [Int], capacity
 proof fn items_stand_for_requests(items: [Item], requests: [Request], values: [Int], room: Int) {
   require items.size == requests.size
   require every i, request in requests {
-    items[i].amount == request.amount and values.get(request.class) == items[i].unit_value
+    not request.is_cancelled
+      and items[i].amount == request.amount
+      and values.get(request.class) == items[i].unit_value
   }
 
   claim hindsight.best_of(items, room) == best_choice(requests, values, room)

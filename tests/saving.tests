@@ -1,5 +1,5 @@
 import json
-import latecomers { Options, Planner, Report }
+import latecomers { Booking, Options, Planner, Report }
 import random
 import ./demand { asks, drawn_asks, run_period }
 
@@ -145,4 +145,48 @@ test "when the numbers run out, a close starts them again" {
     expect planner.book(0, 1).number == number
     _ = planner.close_period()
   }
+}
+
+test "a period that was saved before requests had numbers can have them cancelled" {
+  text = `{"capacity":10,"values":[90,20],"steadiness":50,"hindsight_steps":5000000,`
+    + `"reserves":[4],"is_trusted":false,"recent":[[{"class":1,"amount":5,"count":1},`
+    + `{"class":1,"amount":4,"count":1},{"class":0,"amount":4,"count":1}]],"requests":[`
+    + `{"class":1,"amount":5,"is_accepted":true},{"class":1,"amount":4,"is_accepted":false}]}`
+  var planner = json.decode<Planner>(text)
+  expect planner.status(1) == :accepted and planner.status(2) == :declined
+  planner.cancel(1)
+  expect planner.book(1, 6) == Booking { number: 3, answer: :accepted }
+}
+
+// Users have files in this form too.
+const with_cancellation = `{"capacity":10,"values":[9,2],"steadiness":50,"hindsight_steps":1000,`
+  + `"reserves":[0],"is_trusted":false,"recent":[],"requests":[`
+  + `{"class":1,"amount":8,"is_accepted":false,"is_cancelled":true},`
+  + `{"class":1,"amount":3,"is_accepted":false},{"class":1,"amount":4,"is_accepted":true}],`
+  + `"cancellations":[{"position":0,"after":2}]}`
+
+test "a planner is saved with its cancellations" {
+  var planner = Planner(10, [9, 2], Options { hindsight_steps: 1000 })
+  for amount in [8, 3] { _ = planner.request(1, amount) }
+  planner.cancel(1)
+  _ = planner.request(1, 4)
+  expect json.encode(planner) == with_cancellation
+  expect json.encode(json.decode<Planner>(with_cancellation)) == with_cancellation
+}
+
+test "decisions that don't follow from the cancellations are refused" {
+  (good, bad) = each(
+    (`"after":2`, `"after":1`),
+    (`"after":2`, `"after":3`),
+    (`"after":2`, `"after":4`),
+    (`"position":0`, `"position":1`),
+    (`"position":0`, `"position":2`),
+    (`"after":2}`, `"after":2},{"position":0,"after":3}`),
+    (`"cancellations"`, `"other"`),
+    (`"is_cancelled"`, `"other"`),
+    (`false,"is_cancelled"`, `true,"is_cancelled"`),
+    (`3,"is_accepted":false`, `3,"is_accepted":true`),
+  )
+
+  expect json.decode<Planner>(with_cancellation.replace(good, bad)) fails json.Error { .. }
 }
