@@ -9,7 +9,7 @@ must not panic
 must terminate
 must be proved
 
-part proofs/planner
+part waitlist, proofs/planner
 
 import json { Json }
 import ./hindsight { Item }
@@ -18,8 +18,11 @@ import ./replay { Ask }
 
 pub type Run = replay.Run
 
+// An importer's `must not panic` is refused if a `proved require` calls `Int.max_value()`.
+const max_int = Int.max_value()
+
 // A period has to start by this number, so that its requests' numbers all fit in an Int.
-const max_first_number = Int.max_value() - (1 << 56)
+const max_first_number = max_int - (1 << 56)
 
 pub data Options {
   // The reserves for the first period. Without them, nothing is held back at first.
@@ -39,11 +42,16 @@ pub data Report {
   // The reserves for the next period.
   reserves: List<Int>,
 
-  // The value of the requests that were accepted.
+  // The value of the requests that stood accepted at the end.
   earned: Int,
 
   // How much more the best choice of the period's requests would have earned.
   lost: Loss,
+
+  // The numbers of the waiting requests that the close accepted, and of those that it didn't, each
+  // in the list's order.
+  accepted_at_close: List<Int> = [],
+  lapsed: List<Int> = [],
 }
 
 // It's a range, including both ends, only if the search used up its `hindsight_steps`.
@@ -128,10 +136,10 @@ pub type Reason = full | reserved
 // A request's number, and the answer that it got when it was made.
 pub data Booking { number: Int, answer: Answer }
 
-pub type Answer = accepted | declined(Reason)
+pub type Answer = accepted | waiting | declined(Reason)
 
 // How a request of the open period stands now.
-pub type Status = accepted | declined | cancelled
+pub type Status = accepted | waiting | declined | cancelled
 
 pub data Request {
   class: Size,
@@ -140,14 +148,19 @@ pub data Request {
   // Whether it stands accepted now.
   is_accepted: Bool,
   is_cancelled: Bool = false,
+
+  // Whether it was willing to wait, and no larger than the capacity.
+  may_wait: Bool = false,
 } where amount >= 0 and not (is_accepted and is_cancelled)
 
 pub Request is Json { omits_defaults = true }
 
 fn Request.status(self) -> Status {
   if @is_cancelled { return :cancelled }
-  if @is_accepted { :accepted } else { :declined }
+  if @is_accepted { :accepted } else if @may_wait { :waiting } else { :declined }
 }
+
+fn Request.is_waiting(self) -> Bool { @status() is :waiting }
 
 // The period's request at this position was cancelled, when `after` requests had been made.
 pub data Cancellation { position: Size, after: Size } where position < after
@@ -192,6 +205,13 @@ pub type Planner {
   // Accepted amounts never exceed the capacity, and never take what's held for better classes.
   claim accepted_from(@requests, 0) <= @capacity
   claim every i, reserve in @reserves { accepted_from(@requests, i + 1) <= @capacity - reserve }
+
+  // Nobody is left waiting whom the planner would accept as a new request.
+  claim every request in @requests {
+    if request.is_waiting() {
+      not leaves_room(@requests, @reserves, @capacity, request.class, request.amount)
+    }
+  }
 
   // Each request was accepted just if there was room for it when it came.
   claim if @cancellations.is_empty() {
@@ -351,11 +371,16 @@ pub fn Planner.request(edit self, class: Int, amount: Int) -> Decision fails Req
   match @book(class, amount).answer {
     :accepted => :accepted
     :declined(reason) => :declined(reason)
+    :waiting => never
   }
 }
 
-// Makes a request as `request` does, and also returns its number.
-pub fn Planner.book(edit self, class: Int, amount: Int) -> Booking fails RequestError {
+// Makes a request as `request` does, and also returns its number. If it may wait and would be
+// declined, it joins the waiting list instead, unless it's larger than the whole capacity.
+pub fn Planner.book(edit self, class: Int, amount: Int, may_wait: Bool = false) -> Booking
+    fails RequestError {
+  spec would_wait = may_wait and amount <= old @capacity
+
   claim fails == not (0 <= class < @values.size and amount >= 0)
   claim (fails :unknown_class) == not (0 <= class < @values.size)
   claim if fails { identical(self, old self) }
@@ -363,18 +388,20 @@ pub fn Planner.book(edit self, class: Int, amount: Int) -> Booking fails Request
   claim if succeeds {
     match (old self).decide(class, amount) {
       :accepted => result.answer == :accepted
-      :declined(reason) => result.answer == :declined(reason)
+      :declined(reason) => result.answer == if would_wait { :waiting } else { :declined(reason) }
     }
   }
 
   claim if succeeds {
     @requests
-      == old @requests + [Request { class, amount, is_accepted: result.answer is :accepted }]
+      == old @requests
+        + [Request { class, amount, is_accepted: result.answer is :accepted, may_wait: would_wait }]
   }
 
+  can_wait = may_wait and amount <= @capacity
   answer: Answer = match @decide(class, amount) {
     :accepted => :accepted
-    :declined(reason) => :declined(reason)
+    :declined(reason) => if can_wait { :waiting } else { :declined(reason) }
   }
 
   number = @first_number + @requests.size
@@ -383,7 +410,7 @@ pub fn Planner.book(edit self, class: Int, amount: Int) -> Booking fails Request
     for edit allowance in @allowances[..class + 1] { allowance -= amount }
   }
 
-  @requests.push(Request { class, amount, is_accepted })
+  @requests.push(Request { class, amount, is_accepted, may_wait: can_wait })
   Booking { number, answer }
 }
 
@@ -403,8 +430,14 @@ pub fn Planner.status(self, number: Int) -> Status fails NumberError {
   @requests[@position(number)].status()
 }
 
-// Cancels a request of the open period, and frees any room that it had.
-pub fn Planner.cancel(edit self, number: Int) fails NumberError {
+// Returns the numbers that wait: the highest-ranked class first, and within a class the earliest.
+pub fn Planner.waiting_list(self) -> List<Int> {
+  waiting_positions(@requests).map(at => @first_number + at)
+}
+
+// Cancels a request of the open period, and offers any room that it had to the waiting list.
+// Returns the numbers that were accepted, in the list's order.
+pub fn Planner.cancel(edit self, number: Int) -> List<Int> fails NumberError {
   claim (fails :never_given) == not (1 <= number < @first_number + @requests.size)
   claim (fails :period_closed) == (1 <= number < @first_number)
   claim (fails :already_cancelled)
@@ -420,6 +453,7 @@ pub fn Planner.cancel(edit self, number: Int) fails NumberError {
 
   @requests[position] = Request { ..request, is_accepted: false, is_cancelled: true }
   @cancellations.push(Cancellation { position, after: @requests.size })
+  offer_room(edit @requests, edit @allowances).map(at => @first_number + at)
 }
 
 fn Planner.position(self, number: Int) -> Int fails NumberError {
@@ -428,7 +462,8 @@ fn Planner.position(self, number: Int) -> Int fails NumberError {
   number - @first_number
 }
 
-// Ends the period: what's unused perishes, the reserves move, and the whole capacity is free again.
+// Ends the period. The waiting list is offered all that's unused, even if it was held, and the rest
+// perishes. Then the reserves move, and the whole capacity is free again.
 pub fn Planner.close_period(edit self) -> Report {
   spec next_number = old @first_number + (old @requests).size
 
@@ -436,9 +471,12 @@ pub fn Planner.close_period(edit self) -> Report {
   claim @recent.size == min((old @recent).size + 1, min(2 * @steadiness, 500))
   claim @first_number == if next_number <= max_first_number { next_number } else { 1 }
   claim result.reserves == @reserves
-  claim result.earned == (old @requests).sum(request => {
-    if request.is_accepted { request.amount * @values[request.class] } else { 0 }
-  })
+  claim result.earned
+    == earnings(old @requests, @values) + result.accepted_at_close.sum(number => {
+      (old @requests).get(number - old @first_number)
+          .map(request => request.amount * @values[request.class])
+        else 0
+    })
 
   claim result.lost.includes(best_choice(old @requests, @values, @capacity) - result.earned)
   claim match result.lost {
@@ -463,6 +501,14 @@ pub fn Planner.close_period(edit self) -> Report {
     any period in @recent { replay.has_fitting_top_request(period, @reserves[0]) }
   }
 
+  @remember_period()
+  reserves = @next_reserves()
+
+  // Nobody else can come now, so nothing is held.
+  for i, reserve in @reserves { @allowances[i + 1] += reserve }
+  accepted_at_close = offer_room(edit @requests, edit @allowances).map(at => @first_number + at)
+  lapsed = waiting_positions(@requests).map(at => @first_number + at)
+
   proof earnings_are_limited(@requests, @values)
   prove accepted_from(@requests, 0) * @values[0] <= @capacity * @values[0]
   earned = @requests.sum(request => {
@@ -470,29 +516,30 @@ pub fn Planner.close_period(edit self) -> Report {
   })
 
   proof no_choice_beats_the_best(@requests, @values, @capacity)
-  lost = @loss(earned)
-  @remember_period()
-  @reserves = @next_reserves()
+  lost = loss(@requests, @values, @capacity, earned, @hindsight_steps)
+  @reserves = reserves
   @allowances = replay.full_allowances(@capacity, @reserves)
   next = @first_number + @requests.size
   @first_number = if next <= max_first_number { next } else { 1 }
   @requests.clear()
   @cancellations.clear()
-  Report { reserves: @reserves, earned, lost }
+  Report { reserves: @reserves, earned, lost, accepted_at_close, lapsed }
 }
 
-fn Planner.loss(self, earned: Int) -> Loss {
-  proved require 0 <= earned <= best_choice(@requests, @values, @capacity)
+fn loss(requests: [Request], values: [Int], capacity: Int, earned: Int, steps: Int) -> Loss {
+  proved require capacity >= 0 and every request in requests { request.class < values.size }
+  proved require every value in values { value >= 1 and capacity * value <= max_int }
+  proved require 0 <= earned <= best_choice(requests, values, capacity)
 
-  claim result.includes(best_choice(@requests, @values, @capacity) - earned)
-  claim result is :exactly(_) or @hindsight_steps < @requests.size * (@capacity + 1)
+  claim result.includes(best_choice(requests, values, capacity) - earned)
+  claim result is :exactly(_) or steps < requests.size * (capacity + 1)
 
-  usable = @usable_requests()
-  items = usable.map(request => Item { amount: request.amount, unit_value: @values[request.class] })
+  usable = usable_requests(requests, capacity)
+  items = usable.map(request => Item { amount: request.amount, unit_value: values[request.class] })
 
-  proof only_usable_requests_count(@requests, @values, @capacity, @capacity)
-  proof items_stand_for_requests(items, usable, @values, @capacity)
-  best = hindsight.best_value(items, @capacity, earned, @hindsight_steps)
+  proof only_usable_requests_count(requests, values, capacity, capacity)
+  proof items_stand_for_requests(items, usable, values, capacity)
+  best = hindsight.best_value(items, capacity, earned, steps)
   if best.low == best.high { return :exactly(best.low - earned) }
   :between(best.low - earned, best.high - earned)
 }
@@ -501,13 +548,14 @@ fn Planner.remember_period(edit self) {
   claim identical(self, Planner { ..old self, recent: @recent })
   claim @recent.size == min((old @recent).size + 1, nudge.span(@steadiness))
 
-  asks = @usable_requests().map(request => Ask { class: request.class, amount: request.amount })
+  asks = usable_requests(@requests, @capacity)
+    .map(request => Ask { class: request.class, amount: request.amount })
   if @recent.size == nudge.span(@steadiness) { _ = @recent.remove(0) }
   @recent.push(replay.record(asks, @capacity, @values.size))
 }
 
-fn Planner.usable_requests(self) -> List<Request> {
-  @requests.filter(request => not request.is_cancelled and 1 <= request.amount <= @capacity)
+fn usable_requests(requests: [Request], capacity: Int) -> List<Request> {
+  requests.filter(request => not request.is_cancelled and 1 <= request.amount <= capacity)
 }
 
 fn Planner.next_reserves(self) -> List<Int> {
@@ -670,10 +718,10 @@ pub Planner is StandIn {
 fn Planner.redo(edit self, requests: [Request], cancellations: [Cancellation]) -> Bool {
   for _ in 0..requests.size + cancellations.size {
     if cancellations.get(@cancellations.size) is some(next) and next.after == @requests.size {
-      @cancel(@first_number + next.position) catch _ { return false }
+      _ = @cancel(@first_number + next.position) catch _ { return false }
     } else {
       request = requests.get(@requests.size) else return false
-      _ = @book(request.class, request.amount) catch _ { return false }
+      _ = @book(request.class, request.amount, request.may_wait) catch _ { return false }
     }
   }
 
@@ -741,6 +789,14 @@ spec fn leaves_room(
 pub spec fn accepted_from(requests: [Request], class: Int) -> Int {
   requests.sum(request => if request.is_accepted and request.class >= class {
     request.amount
+  } else {
+    0
+  })
+}
+
+pub spec fn earnings(requests: [Request], values: [Int]) -> Int {
+  requests.sum(request => if request.is_accepted {
+    request.amount * (values.get(request.class) else 0)
   } else {
     0
   })

@@ -154,7 +154,8 @@ test "a period that was saved before requests had numbers can have them cancelle
     + `{"class":1,"amount":5,"is_accepted":true},{"class":1,"amount":4,"is_accepted":false}]}`
   var planner = json.decode<Planner>(text)
   expect planner.status(1) == :accepted and planner.status(2) == :declined
-  planner.cancel(1)
+  expect planner.waiting_list().is_empty()
+  expect planner.cancel(1).is_empty()
   expect planner.book(1, 6) == Booking { number: 3, answer: :accepted }
 }
 
@@ -168,7 +169,7 @@ const with_cancellation = `{"capacity":10,"values":[9,2],"steadiness":50,"hindsi
 test "a planner is saved with its cancellations" {
   var planner = Planner(10, [9, 2], Options { hindsight_steps: 1000 })
   for amount in [8, 3] { _ = planner.request(1, amount) }
-  planner.cancel(1)
+  _ = planner.cancel(1)
   _ = planner.request(1, 4)
   expect json.encode(planner) == with_cancellation
   expect json.encode(json.decode<Planner>(with_cancellation)) == with_cancellation
@@ -189,4 +190,18 @@ test "decisions that don't follow from the cancellations are refused" {
   )
 
   expect json.decode<Planner>(with_cancellation.replace(good, bad)) fails json.Error { .. }
+}
+
+test "a planner is saved with its list, and refused if somebody waits who shouldn't" {
+  text = with_cancellation.replace(
+    `true}],`,
+    `true},{"class":0,"amount":7,"is_accepted":false,"may_wait":true}],`,
+  )
+  planner = json.decode<Planner>(text)
+  expect planner.waiting_list() == [4] and json.encode(planner) == text
+  for amount in [6, 11] {
+    expect json.decode<Planner>(
+      text.replace(`"amount":7`, `"amount":` + "{amount}")
+    ) fails json.Error { .. }
+  }
 }
