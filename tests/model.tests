@@ -1,13 +1,19 @@
 // Compares the planner, as a user sees it, with a slow model written from the rules in NOTES.md.
-import latecomers { Options, Planner }
+import json
+import latecomers { Options, Planner, Status }
 import random
 
 type Class = Int where 0 <= it <= 3
 type Amount = Int where 0 <= it <= 14
 type Gap = Int where 0 <= it <= 6
-type Step = request(Class, Amount) | close
 
-data Asked { class: Int, amount: Int, is_accepted: Bool }
+// A cancellation says how many requests back to go.
+type Step = request(Class, Amount) | wait(Class, Amount) | cancel(Gap) | reload | close
+
+data Asked { number: Int, class: Int, amount: Int, status: Status }
+
+// `plain` is never told of cancelled requests, or that anybody would wait.
+data Model { plain: Planner, period: List<Asked> = [], last_number: Int = 0 }
 
 // Whether a set of sales fits, and leaves every reserve to the classes that it's held for.
 fn is_allowed(sales: [Asked], capacity: Int, reserves: [Int]) -> Bool {
@@ -32,27 +38,98 @@ fn best_choice(period: [Asked], capacity: Int, values: [Int]) -> Int {
   best[capacity]
 }
 
-fn check_request(edit planner: Planner, edit period: List<Asked>, class: Int, amount: Int) {
-  reserves = copy planner.reserves
-  sales = period.filter(asked => asked.is_accepted) + [Asked { class, amount, is_accepted: true }]
-  is_accepted = is_allowed(sales, planner.capacity, reserves)
-  if is_accepted {
-    for better in 0..class { expect planner.decide(better, amount) == :accepted }
-  }
-
-  expect (planner.request(class, amount) == :accepted) == is_accepted
-  expect planner.reserves == reserves
-  period.push(Asked { class, amount, is_accepted })
+fn Model.with_status(self, status: Status) -> List<Asked> {
+  @period.filter(asked => asked.status == status)
 }
 
-fn check_close(edit planner: Planner, period: [Asked]) {
+fn Model.has_room(self, asked: Asked, reserves: [Int]) -> Bool {
+  is_allowed(@with_status(:accepted) + [asked], @plain.capacity, reserves)
+}
+
+fn Model.waiting_list(self) -> List<Int> {
+  @with_status(:waiting).sorted_by(asked => (asked.class, asked.number)).map(asked => asked.number)
+}
+
+fn Model.go_through_list(edit self, reserves: [Int]) -> List<Int> {
+  var accepted = List<Int>()
+  for number in @waiting_list() {
+    at = number - @period[0].number
+    if @has_room(@period[at], reserves) {
+      @period[at].status = :accepted
+      accepted.push(number)
+    }
+  }
+
+  accepted
+}
+
+fn check_request(
+  edit planner: Planner,
+  edit model: Model,
+  class: Int,
+  amount: Int,
+  may_wait: Bool = false,
+) {
+  model.last_number += 1
+  var asked = Asked { number: model.last_number, class, amount, status: :declined }
+  if model.has_room(asked, model.plain.reserves) {
+    asked.status = :accepted
+    for better in 0..class { expect planner.decide(better, amount) == :accepted }
+  } else if may_wait and amount <= planner.capacity {
+    asked.status = :waiting
+  }
+
+  if may_wait {
+    booking = planner.book(class, amount, may_wait)
+    expect booking.number == asked.number
+    expect (booking.answer == :accepted) == (asked.status == :accepted)
+    expect (booking.answer == :waiting) == (asked.status == :waiting)
+  } else {
+    expect (planner.request(class, amount) == :accepted) == (asked.status == :accepted)
+  }
+
+  expect planner.reserves == model.plain.reserves
+  model.period.push(asked)
+}
+
+fn check_cancel(edit planner: Planner, edit model: Model, number: Int) {
+  if not (1 <= number <= model.last_number) {
+    expect planner.cancel(number) fails :never_given
+    return
+  }
+
+  at = model.period.find_where(asked => asked.number == number) else {
+    expect planner.cancel(number) fails :period_closed
+    return
+  }
+
+  if model.period[at].status == :cancelled {
+    expect planner.cancel(number) fails :already_cancelled
+    return
+  }
+
+  model.period[at].status = :cancelled
+  expect planner.cancel(number) == model.go_through_list(planner.reserves)
+}
+
+fn check_standing(planner: Planner, model: Model) {
+  expect planner.waiting_list() == model.waiting_list()
+  for asked in model.period { expect planner.status(asked.number) == asked.status }
+}
+
+fn check_close(edit planner: Planner, edit model: Model) {
   before = copy planner.reserves
   report = planner.close_period()
-  earned = period
-    .filter(asked => asked.is_accepted)
-    .sum(asked => asked.amount * planner.values[asked.class])
+  expect report.accepted_at_close == model.go_through_list([])
+  expect report.lapsed == model.waiting_list()
+  earned = model.with_status(:accepted).sum(asked => asked.amount * planner.values[asked.class])
   expect report.earned == earned
+
+  period = model.period.filter(asked => asked.status != :cancelled)
+  model.period.clear()
   expect report.lost == :exactly(best_choice(period, planner.capacity, planner.values) - earned)
+  for asked in period { _ = model.plain.request(asked.class, asked.amount) }
+  expect report.reserves == model.plain.close_period().reserves
   expect report.reserves.is_sorted()
   for i, reserve in report.reserves {
     above = period.filter(asked => asked.class <= i and asked.amount <= planner.capacity)
@@ -65,17 +142,47 @@ fn check_close(edit planner: Planner, period: [Asked]) {
   }
 }
 
+fn check_step(edit planner: Planner, edit model: Model, step: Step) {
+  match step {
+    :request(class, amount) => check_request(edit planner, edit model, class, amount)
+    :wait(class, amount) => check_request(edit planner, edit model, class, amount, may_wait: true)
+    :cancel(back) => check_cancel(edit planner, edit model, model.last_number + 1 - back)
+    :reload => planner = json.decode<Planner>(json.encode(planner))
+    :close => check_close(edit planner, edit model)
+  }
+
+  check_standing(planner, model)
+}
+
 test "the planner agrees with the model" (capacity: Amount, gaps: [Gap; 4], steps: List<Step>) {
   values = List.filled_by(4, class => 1 + gaps[class..].sum())
-  var planner = Planner(capacity, values, Options { steadiness: 4 }), period = List<Asked>()
-  for step in steps + [Step.close] {
-    match step {
-      :request(class, amount) => check_request(edit planner, edit period, class, amount)
-      :close => {
-        check_close(edit planner, period)
-        period.clear()
+  var planner = Planner(capacity, values, Options { steadiness: 4 })
+  var model = Model { plain: planner }
+  for step in steps + [Step.close] { check_step(edit planner, edit model, step) }
+}
+
+test "it agrees with the model in busy periods, where room is held and many wait and cancel" {
+  var rng = random.new(each(0..40))
+  starting_reserves = [rng.below(30), rng.below(30), rng.below(30)].sorted()
+  var planner = Planner(40, [30, 9, 9, 2], Options { starting_reserves, steadiness: 1 })
+  var model = Model { plain: planner }
+  for _ in 0..6 {
+    for _ in 0..50 {
+      match rng.below(10) {
+        0 => check_step(edit planner, edit model, :reload)
+        1..=3 => check_cancel(
+          edit planner,
+          edit model,
+          model.last_number + 1 - rng.below(model.period.size + 3),
+        )
+        else =>
+          check_request(edit planner, edit model, rng.below(4), rng.below(15), rng.below(4) > 0)
       }
+
+      check_standing(planner, model)
     }
+
+    check_close(edit planner, edit model)
   }
 }
 
@@ -83,15 +190,34 @@ test "the planner agrees with the model" (capacity: Amount, gaps: [Gap; 4], step
 test "it agrees with the model in periods of many thousands of requests" {
   capacity = 300
   var rng = random.new(3), planner = Planner(capacity, [9, 5, 2, 1])
+  var model = Model { plain: planner }
   for _ in 0..2 {
-    var period = List<Asked>()
     for class in reverse 0..4 {
       for _ in 0..if class == 0 { 20 } else { 2500 } {
-        check_request(edit planner, edit period, class, rng.between(1, 14))
+        check_request(edit planner, edit model, class, rng.between(1, 14))
       }
     }
 
-    check_close(edit planner, period)
+    check_close(edit planner, edit model)
     expect planner.capacity == capacity
   }
+}
+
+// The list is long, and only a few of those on it are small enough for the room that's freed.
+test "it agrees with the model when thousands wait" {
+  var rng = random.new(each(0..3))
+  var planner = Planner(600, [9, 5, 2], Options { starting_reserves: [50, 150] })
+  var model = Model { plain: planner }
+  for at in 0..2000 {
+    amount = if at < 100 or rng.below(40) == 0 { rng.between(1, 14) } else { rng.between(30, 90) }
+    check_request(edit planner, edit model, rng.below(3), amount, may_wait: true)
+    if at > 500 and at % 20 == 0 {
+      asked =
+        rng.choice(model.with_status(if at % 60 == 0 { :waiting } else { :accepted })) else never
+      check_cancel(edit planner, edit model, asked.number)
+    }
+  }
+
+  check_step(edit planner, edit model, :reload)
+  check_close(edit planner, edit model)
 }
