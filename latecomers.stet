@@ -183,6 +183,9 @@ pub type Planner {
 
   // For each class, how much more it and the classes below it may take between them.
   allowances: List<Int>,
+
+  // For each class, where its waiting requests can be found.
+  smallest: List<Smallest>,
   steadiness: Int,
   hindsight_steps: Int,
 
@@ -324,6 +327,7 @@ pub fn Planner.new(capacity: Int, values: [Int], options: Options = Options {}) 
     first_number: 1,
     cancellations: [],
     allowances,
+    smallest: List.filled(values.size, Smallest()),
     steadiness: options.steadiness,
     hindsight_steps: options.hindsight_steps,
     is_trusted: options.starting_reserves is not none,
@@ -411,6 +415,7 @@ pub fn Planner.book(edit self, class: Int, amount: Int, may_wait: Bool = false) 
   }
 
   @requests.push(Request { class, amount, is_accepted, may_wait: can_wait })
+  note_added(edit @smallest, @requests)
   Booking { number, answer }
 }
 
@@ -452,8 +457,9 @@ pub fn Planner.cancel(edit self, number: Int) -> List<Int> fails NumberError {
   }
 
   @requests[position] = Request { ..request, is_accepted: false, is_cancelled: true }
+  if request.is_waiting() { note_left(edit @smallest, @requests, position) }
   @cancellations.push(Cancellation { position, after: @requests.size })
-  offer_room(edit @requests, edit @allowances).map(at => @first_number + at)
+  offer_room(edit @requests, edit @allowances, edit @smallest).map(at => @first_number + at)
 }
 
 fn Planner.position(self, number: Int) -> Int fails NumberError {
@@ -506,7 +512,8 @@ pub fn Planner.close_period(edit self) -> Report {
 
   // Nobody else can come now, so nothing is held.
   for i, reserve in @reserves { @allowances[i + 1] += reserve }
-  accepted_at_close = offer_room(edit @requests, edit @allowances).map(at => @first_number + at)
+  accepted_at_close =
+    offer_room(edit @requests, edit @allowances, edit @smallest).map(at => @first_number + at)
   lapsed = waiting_positions(@requests).map(at => @first_number + at)
 
   proof earnings_are_limited(@requests, @values)
@@ -523,6 +530,7 @@ pub fn Planner.close_period(edit self) -> Report {
   @first_number = if next <= max_first_number { next } else { 1 }
   @requests.clear()
   @cancellations.clear()
+  @smallest.fill(Smallest())
   Report { reserves: @reserves, earned, lost, accepted_at_close, lapsed }
 }
 
