@@ -9,7 +9,7 @@ must not panic
 must terminate
 must be proved
 
-part waitlist, proofs/planner
+part waitlist, proofs/planner, proofs/offers
 
 import json { Json }
 import ./hindsight { Item }
@@ -210,11 +210,7 @@ pub type Planner {
   claim every i, reserve in @reserves { accepted_from(@requests, i + 1) <= @capacity - reserve }
 
   // Nobody is left waiting whom the planner would accept as a new request.
-  claim every request in @requests {
-    if request.is_waiting() {
-      not leaves_room(@requests, @reserves, @capacity, request.class, request.amount)
-    }
-  }
+  claim nobody_fits(@requests, @reserves, @capacity)
 
   // Each request was accepted just if there was room for it when it came.
   claim if @cancellations.is_empty() {
@@ -227,6 +223,19 @@ pub type Planner {
   claim @allowances.size == @values.size
   claim every class, allowance in @allowances {
     allowance == @capacity - held_above(@reserves, class) - accepted_from(@requests, class)
+  }
+
+  claim @smallest.size == @values.size and is_indexed(@smallest, @requests)
+
+  // A request changes only by being cancelled, or by being accepted while it waits. So one that's
+  // accepted stays so unless it's cancelled, and one that's cancelled or declined never is.
+  claim every pub method except [close_period] {
+    every at, before in old @requests {
+      @requests.get(at) is some(after)
+        and (after == before
+          or after == before.cancelled()
+          or (before.waits() and after == Request { ..before, is_accepted: true }))
+    }
   }
 
   // Reserves change only between periods.
@@ -432,12 +441,18 @@ pub fn Planner.status(self, number: Int) -> Status fails NumberError {
     (result is :cancelled) == @requests[number - @first_number].is_cancelled
   }
 
+  claim if succeeds {
+    (result is :waiting) == @requests[number - @first_number].waits()
+  }
+
   @requests[@position(number)].status()
 }
 
 // Returns the numbers that wait: the highest-ranked class first, and within a class the earliest.
 pub fn Planner.waiting_list(self) -> List<Int> {
-  waiting_positions(@requests).map(at => @first_number + at)
+  claim lists_those_waiting(result, @requests, @first_number)
+
+  waiting_numbers(@requests, @first_number)
 }
 
 // Cancels a request of the open period, and offers any room that it had to the waiting list.
@@ -449,6 +464,13 @@ pub fn Planner.cancel(edit self, number: Int) -> List<Int> fails NumberError {
     == ((old @requests).get(number - @first_number) is some(request) and request.is_cancelled)
   claim if fails { identical(self, old self) }
 
+  // Only that request is cancelled, and then the list is gone through under the same reserves.
+  claim if succeeds {
+    freed = with_cancelled(old @requests, number - @first_number)
+    @requests == offered(freed, @reserves, @capacity, @values.size)
+      and lists_those_accepted(result, freed, @requests, @first_number)
+  }
+
   position = @position(number)
   request = @requests[position]
   if request.is_cancelled { fail :already_cancelled }
@@ -457,9 +479,17 @@ pub fn Planner.cancel(edit self, number: Int) -> List<Int> fails NumberError {
   }
 
   @requests[position] = Request { ..request, is_accepted: false, is_cancelled: true }
-  if request.is_waiting() { note_left(edit @smallest, @requests, position) }
+  note_changed(edit @smallest, @requests, position, proof_only(old @requests))
+
   @cancellations.push(Cancellation { position, after: @requests.size })
-  offer_room(edit @requests, edit @allowances, edit @smallest).map(at => @first_number + at)
+  offer_room(
+    edit @requests,
+    edit @allowances,
+    edit @smallest,
+    @first_number,
+    proof_only(@reserves),
+    proof_only(@capacity),
+  )
 }
 
 fn Planner.position(self, number: Int) -> Int fails NumberError {
@@ -473,16 +503,25 @@ fn Planner.position(self, number: Int) -> Int fails NumberError {
 pub fn Planner.close_period(edit self) -> Report {
   spec next_number = old @first_number + (old @requests).size
 
+  // The requests as they end, after the list has been gone through with no reserves.
+  spec ended = offered(old @requests, [], old @capacity, (old @values).size)
+
   claim @capacity == old @capacity and @values == old @values and @requests.is_empty()
   claim @recent.size == min((old @recent).size + 1, min(2 * @steadiness, 500))
   claim @first_number == if next_number <= max_first_number { next_number } else { 1 }
   claim result.reserves == @reserves
-  claim result.earned
-    == earnings(old @requests, @values) + result.accepted_at_close.sum(number => {
-      (old @requests).get(number - old @first_number)
-          .map(request => request.amount * @values[request.class])
-        else 0
-    })
+  claim result.earned == ended.sum(request => {
+    if request.is_accepted { request.amount * @values[request.class] } else { 0 }
+  })
+
+  claim lists_those_accepted(result.accepted_at_close, old @requests, ended, old @first_number)
+  claim lists_those_waiting(result.lapsed, ended, old @first_number)
+
+  // The close takes nobody's room away and oversells nothing, and nobody lapses who'd still fit.
+  claim only_accepts_waiting(old @requests, ended) and accepted_from(ended, 0) <= @capacity
+  claim every request in ended {
+    if request.waits() { accepted_from(ended, 0) + request.amount > @capacity }
+  }
 
   claim result.lost.includes(best_choice(old @requests, @values, @capacity) - result.earned)
   claim match result.lost {
@@ -512,9 +551,15 @@ pub fn Planner.close_period(edit self) -> Report {
 
   // Nobody else can come now, so nothing is held.
   for i, reserve in @reserves { @allowances[i + 1] += reserve }
-  accepted_at_close =
-    offer_room(edit @requests, edit @allowances, edit @smallest).map(at => @first_number + at)
-  lapsed = waiting_positions(@requests).map(at => @first_number + at)
+  accepted_at_close = offer_room(
+    edit @requests,
+    edit @allowances,
+    edit @smallest,
+    @first_number,
+    proof_only([]),
+    proof_only(@capacity),
+  )
+  lapsed = waiting_numbers(@requests, @first_number)
 
   proof earnings_are_limited(@requests, @values)
   prove accepted_from(@requests, 0) * @values[0] <= @capacity * @values[0]
@@ -523,6 +568,7 @@ pub fn Planner.close_period(edit self) -> Report {
   })
 
   proof no_choice_beats_the_best(@requests, @values, @capacity)
+  proof accepting_leaves_the_best_choice(old @requests, @requests, @values, @capacity)
   lost = loss(@requests, @values, @capacity, earned, @hindsight_steps)
   @reserves = reserves
   @allowances = replay.full_allowances(@capacity, @reserves)
@@ -540,6 +586,11 @@ fn loss(requests: [Request], values: [Int], capacity: Int, earned: Int, steps: I
   proved require 0 <= earned <= best_choice(requests, values, capacity)
 
   claim result.includes(best_choice(requests, values, capacity) - earned)
+  claim match result {
+    :exactly(value) => value >= 0
+    :between(low, high) => 0 <= low < high
+  }
+
   claim result is :exactly(_) or steps < requests.size * (capacity + 1)
 
   usable = usable_requests(requests, capacity)
@@ -797,14 +848,6 @@ spec fn leaves_room(
 pub spec fn accepted_from(requests: [Request], class: Int) -> Int {
   requests.sum(request => if request.is_accepted and request.class >= class {
     request.amount
-  } else {
-    0
-  })
-}
-
-pub spec fn earnings(requests: [Request], values: [Int]) -> Int {
-  requests.sum(request => if request.is_accepted {
-    request.amount * (values.get(request.class) else 0)
   } else {
     0
   })

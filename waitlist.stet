@@ -8,41 +8,123 @@ const block_size = 512
 // For one class, the smallest amount that waits in each block.
 type Smallest = List<Int?>
 
-fn waiting_positions(requests: [Request]) -> List<Int> {
-  var positions = List<Int>()
+fn waiting_numbers(requests: [Request], first_number: Int) -> List<Int> {
+  proved require 1 <= first_number <= max_first_number
+
+  claim lists_those_waiting(result, requests, first_number)
+
+  var numbers = List<Int>()
   for at, request in requests {
-    if request.is_waiting() { positions.push(at) }
+    invariant every i, number in numbers {
+      0 <= number - first_number < at and every j in 0..i { numbers[j] < number }
+    }
+
+    invariant every i in 0..at { numbers.has(first_number + i) == requests[i].waits() }
+
+    if request.is_waiting() { numbers.push(first_number + at) }
   }
 
-  positions.sort_by(at => requests[at].class)
-  positions
+  numbers.sort_by(number => requests[number - first_number].class)
+  numbers
 }
 
 // Goes through the list once, accepts each request that there's room for, and returns their
-// positions.
+// numbers.
 fn offer_room(
   edit requests: List<Request>,
   edit allowances: List<Int>,
   edit smallest: List<Smallest>,
+  first_number: Int,
+  reserves: ProofOnly<List<Int>>,
+  capacity: ProofOnly<Int>,
 ) -> List<Int> {
+  proved require 1 <= first_number <= max_first_number
+  proved require are_allowances(allowances, requests, reserves, capacity)
+  proved require smallest.size == allowances.size and is_indexed(smallest, requests)
+  proved require every request in requests { request.class < allowances.size }
+
+  claim allowances.size == (old allowances).size and smallest.size == allowances.size
+  claim are_allowances(allowances, requests, reserves, capacity) and is_indexed(smallest, requests)
+  claim requests == offered(old requests, reserves, capacity, allowances.size)
+  claim lists_those_accepted(result, old requests, requests, first_number)
+  claim nobody_fits(requests, reserves, capacity)
+
   var accepted = List<Int>()
   for class in 0..allowances.size {
+    invariant allowances.size == (old allowances).size and smallest.size == allowances.size
+    invariant are_allowances(allowances, requests, reserves, capacity)
+    invariant is_indexed(smallest, requests)
+    invariant requests == offered(old requests, reserves, capacity, class)
+    invariant lists_those_accepted(accepted, old requests, requests, first_number)
+    invariant every number in accepted { requests[number - first_number].class < class }
+
+    spec before = requests
     var from = 0
     loop {
+      invariant 0 <= from <= requests.size
+      invariant allowances.size == (old allowances).size and smallest.size == allowances.size
+      invariant are_allowances(allowances, requests, reserves, capacity)
+      invariant is_indexed(smallest, requests)
+      invariant requests == offered_to_class(before, reserves, capacity, class, from)
+      invariant lists_those_accepted(accepted, old requests, requests, first_number)
+      invariant every number in accepted {
+        comes_before(requests[number - first_number].class, number - first_number, class, from)
+      }
+
       decreases requests.size - from
 
       room = allowances[..class + 1].min() else never
-      at = first_fitting(requests, smallest[class], class, from, room) else break
-      request = requests[at]
-      for edit allowance in allowances[..class + 1] { allowance -= request.amount }
-      requests[at] = Request { ..request, is_accepted: true }
-      note_left(edit smallest, requests, at)
-      accepted.push(at)
+      found = first_fitting(requests, smallest[class], class, from, room)
+      proof room_is_least_allowance(allowances, requests, reserves, capacity, class, room)
+      proof passing_over_changes_nothing(
+        before,
+        reserves,
+        capacity,
+        class,
+        from,
+        found else requests.size,
+      )
+      at = found else break
+      spec earlier = requests
+      accept(edit requests, edit allowances, edit smallest, at, reserves, capacity)
+      proof one_more_is_listed(accepted, old requests, earlier, requests, first_number, at)
+      accepted.push(first_number + at)
       from = at + 1
     }
   }
 
+  proof offering_leaves_nobody_who_fits(old requests, reserves, capacity, allowances.size)
   accepted
+}
+
+fn accept(
+  edit requests: List<Request>,
+  edit allowances: List<Int>,
+  edit smallest: List<Smallest>,
+  position: Int,
+  reserves: ProofOnly<List<Int>>,
+  capacity: ProofOnly<Int>,
+) {
+  proved require 0 <= position < requests.size and requests[position].waits()
+  proved require requests[position].class < allowances.size
+  proved require every upper in 0..requests[position].class + 1 {
+    requests[position].amount <= allowances[upper]
+  }
+
+  proved require are_allowances(allowances, requests, reserves, capacity)
+  proved require smallest.size == allowances.size and is_indexed(smallest, requests)
+
+  claim allowances.size == (old allowances).size and smallest.size == allowances.size
+  claim are_allowances(allowances, requests, reserves, capacity) and is_indexed(smallest, requests)
+  claim requests == (old requests).with_item_at(position, Request {
+    ..(old requests)[position],
+    is_accepted: true,
+  })
+
+  request = requests[position]
+  for edit allowance in allowances[..request.class + 1] { allowance -= request.amount }
+  requests[position] = Request { ..request, is_accepted: true }
+  note_changed(edit smallest, requests, position, proof_only(old requests))
 }
 
 // Returns the first position from `from` on at which this class waits for no more than `room`.
@@ -53,10 +135,24 @@ fn first_fitting(
   from: Int,
   room: Int,
 ) -> Int? {
+  proved require from >= 0 and is_index_of(smallest, requests, class)
+
+  claim if result is some(at) {
+    from <= at < requests.size and requests[at].waits_for_at_most(class, room)
+  }
+
+  claim every at in from..(result else requests.size) {
+    not requests[at].waits_for_at_most(class, room)
+  }
+
   for block in from / block_size..smallest.size {
+    invariant every at in from..min(block * block_size, requests.size) {
+      not requests[at].waits_for_at_most(class, room)
+    }
+
     if smallest[block] is some(amount) and amount <= room {
       for at in max(from, block * block_size)..min((block + 1) * block_size, requests.size) {
-        if requests[at].waits_in(class) and requests[at].amount <= room { return at }
+        if requests[at].is_waiting_in(class) and requests[at].amount <= room { return at }
       }
     }
   }
@@ -66,7 +162,13 @@ fn first_fitting(
 
 // Updates `smallest` for a request that has just been added.
 fn note_added(edit smallest: List<Smallest>, requests: [Request]) {
+  proved require requests.size > 0 and requests[requests.size - 1].class < smallest.size
+  proved require is_indexed(smallest, requests[..requests.size - 1])
+
+  claim smallest.size == (old smallest).size and is_indexed(smallest, requests)
+
   at = requests.size - 1
+  proof other_blocks_stay(requests[..at], requests, at, smallest.size)
   if at % block_size == 0 {
     for edit blocks in smallest { blocks.push(none) }
   }
@@ -78,13 +180,28 @@ fn note_added(edit smallest: List<Smallest>, requests: [Request]) {
   }
 }
 
-// Updates `smallest` for a request that has just stopped waiting.
-fn note_left(edit smallest: List<Smallest>, requests: [Request], position: Int) {
+// Updates `smallest` for a request that has just been accepted or cancelled.
+fn note_changed(
+  edit smallest: List<Smallest>,
+  requests: [Request],
+  position: Int,
+  before: ProofOnly<List<Request>>,
+) {
+  proved require 0 <= position < requests.size and requests[position].class < smallest.size
+  proved require before.size == requests.size and is_indexed(smallest, before)
+  proved require requests == before.with_item_at(position, requests[position])
+    and before[position].class == requests[position].class
+
+  claim smallest.size == (old smallest).size and is_indexed(smallest, requests)
+
   class = requests[position].class
   block = position / block_size
+  proof other_blocks_stay(before, requests, position, smallest.size)
   var least: Int? = none
   for at in block * block_size..min((block + 1) * block_size, requests.size) {
-    if requests[at].waits_in(class) { least = lesser(least, requests[at].amount) }
+    invariant least == least_waiting(requests, class, block * block_size, at)
+
+    if requests[at].is_waiting_in(class) { least = lesser(least, requests[at].amount) }
   }
 
   smallest[class][block] = least
@@ -92,4 +209,160 @@ fn note_left(edit smallest: List<Smallest>, requests: [Request], position: Int) 
 
 fn lesser(least: Int?, amount: Int) -> Int { min(least else amount, amount) }
 
-fn Request.waits_in(self, class: Int) -> Bool { @is_waiting() and @class == class }
+fn Request.is_waiting_in(self, class: Int) -> Bool { @is_waiting() and @class == class }
+
+// The claims about the list are written in terms of these definitions.
+
+pub spec fn Request.waits(self) -> Bool { @may_wait and not @is_accepted and not @is_cancelled }
+
+pub spec fn Request.cancelled(self) -> Request {
+  Request { ..self, is_accepted: false, is_cancelled: true }
+}
+
+pub spec fn with_cancelled(requests: [Request], position: Int) -> [Request] {
+  request = requests.get(position) else return requests
+  requests.with_item_at(position, request.cancelled())
+}
+
+spec fn Request.waits_for_at_most(self, class: Int, room: Int) -> Bool {
+  @waits() and @class == class and @amount <= room
+}
+
+// The requests once the list has been gone through, as far as the first `classes` classes.
+pub spec fn offered(
+  requests: [Request],
+  reserves: [Int],
+  capacity: Int,
+  classes: Int,
+) -> [Request] {
+  claim only_accepts_waiting(requests, result)
+
+  if classes <= 0 { return requests }
+  before = offered(requests, reserves, capacity, classes - 1)
+  offered_to_class(before, reserves, capacity, classes - 1, requests.size)
+}
+
+// Each of the first `count` requests that waits in this class is accepted, if a new one like it
+// would be at that moment.
+spec fn offered_to_class(
+  requests: [Request],
+  reserves: [Int],
+  capacity: Int,
+  class: Int,
+  count: Int,
+) -> [Request] {
+  claim only_accepts_waiting(requests, result)
+
+  if count <= 0 { return requests }
+  before = offered_to_class(requests, reserves, capacity, class, count - 1)
+  request = before.get(count - 1) else return before
+  if request.waits()
+      and request.class == class
+      and leaves_room(before, reserves, capacity, class, request.amount) {
+    before.with_item_at(count - 1, Request { ..request, is_accepted: true })
+  } else {
+    before
+  }
+}
+
+// Whether the only change is that some requests that waited are accepted.
+pub spec fn only_accepts_waiting(before: [Request], after: [Request]) -> Bool {
+  after.size == before.size and every at, request in before {
+    after[at] == request
+      or (request.waits() and after[at] == Request { ..request, is_accepted: true })
+  }
+}
+
+// Whether every waiting request would be declined, if it were new.
+pub spec fn nobody_fits(requests: [Request], reserves: [Int], capacity: Int) -> Bool {
+  every request in requests {
+    if request.waits() {
+      not leaves_room(requests, reserves, capacity, request.class, request.amount)
+    }
+  }
+}
+
+// Whether these are the numbers that wait, in the list's order.
+pub spec fn lists_those_waiting(numbers: [Int], requests: [Request], first_number: Int) -> Bool {
+  is_in_list_order(numbers, requests, first_number)
+    and every at, request in requests { numbers.has(first_number + at) == request.waits() }
+}
+
+// Whether these are the numbers that went from waiting to accepted, in the list's order.
+pub spec fn lists_those_accepted(
+  numbers: [Int],
+  before: [Request],
+  after: [Request],
+  first_number: Int,
+) -> Bool {
+  after.size == before.size
+    and is_in_list_order(numbers, before, first_number)
+    and every at, request in before {
+      numbers.has(first_number + at) == (request.waits() and after[at].is_accepted)
+    }
+}
+
+pub spec fn is_in_list_order(numbers: [Int], requests: [Request], first_number: Int) -> Bool {
+  (every number in numbers { 0 <= number - first_number < requests.size })
+    and every i, later in numbers {
+      every j in 0..i {
+        comes_before(
+          requests[numbers[j] - first_number].class,
+          numbers[j],
+          requests[later - first_number].class,
+          later,
+        )
+      }
+    }
+}
+
+spec fn comes_before(class: Int, at: Int, other_class: Int, other_at: Int) -> Bool {
+  class < other_class or (class == other_class and at < other_at)
+}
+
+spec fn are_allowances(
+  allowances: [Int],
+  requests: [Request],
+  reserves: [Int],
+  capacity: Int,
+) -> Bool {
+  every class, allowance in allowances {
+    allowance >= 0
+      and allowance == capacity - held_above(reserves, class) - accepted_from(requests, class)
+  }
+}
+
+spec fn is_indexed(smallest: [Smallest], requests: [Request]) -> Bool {
+  every class, blocks in smallest { is_index_of(blocks, requests, class) }
+}
+
+spec fn is_index_of(blocks: [Int?], requests: [Request], class: Int) -> Bool {
+  blocks.size == (requests.size + block_size - 1) / block_size and every block, least in blocks {
+    least == least_waiting(
+      requests,
+      class,
+      block * block_size,
+      min((block + 1) * block_size, requests.size),
+    )
+  }
+}
+
+// The smallest amount that this class waits for, in the positions `from..to`.
+spec fn least_waiting(requests: [Request], class: Int, from: Int, to: Int) -> Int? {
+  claim every at, request in requests {
+    if from <= at < to and request.waits() and request.class == class {
+      result is some(least) and least <= request.amount
+    }
+  }
+
+  decreases to - from
+
+  if to <= from { return none }
+  others = least_waiting(requests, class, from, to - 1)
+  last = requests.get(to - 1) else return others
+  if last.waits() and last.class == class {
+    min(others else last.amount, last.amount)
+  } else {
+    others
+  }
+}
