@@ -212,12 +212,12 @@ pub type Planner {
   // Nobody is left waiting whom the planner would accept as a new request.
   claim nobody_fits(@requests, @reserves, @capacity)
 
-  // Each request was accepted just if there was room for it when it came.
-  claim if @cancellations.is_empty() {
-    every i, request in @requests {
-      request.is_accepted
-        == leaves_room(@requests[..i], @reserves, @capacity, request.class, request.amount)
-    }
+  // Each request was accepted just if there was room for it when it came, or when a cancellation
+  // had the list gone through.
+  claim @requests == decided(@requests, @cancellations, @reserves, @capacity, @values.size)
+  claim could_be_made(@requests, @cancellations, @capacity)
+  claim every at, request in @requests {
+    request.is_cancelled == any cancellation in @cancellations { cancellation.position == at }
   }
 
   claim @allowances.size == @values.size
@@ -425,6 +425,7 @@ pub fn Planner.book(edit self, class: Int, amount: Int, may_wait: Bool = false) 
 
   @requests.push(Request { class, amount, is_accepted, may_wait: can_wait })
   note_added(edit @smallest, @requests)
+  prove @requests[..@requests.size - 1] == old @requests
   Booking { number, answer }
 }
 
@@ -482,7 +483,7 @@ pub fn Planner.cancel(edit self, number: Int) -> List<Int> fails NumberError {
   note_changed(edit @smallest, @requests, position, proof_only(old @requests))
 
   @cancellations.push(Cancellation { position, after: @requests.size })
-  offer_room(
+  accepted = offer_room(
     edit @requests,
     edit @allowances,
     edit @smallest,
@@ -490,6 +491,17 @@ pub fn Planner.cancel(edit self, number: Int) -> List<Int> fails NumberError {
     proof_only(@reserves),
     proof_only(@capacity),
   )
+
+  proof only_what_was_asked_matters(
+    old @requests,
+    @requests,
+    old @cancellations,
+    @reserves,
+    @capacity,
+    @values.size,
+  )
+  prove @cancellations[..@cancellations.size - 1] == old @cancellations
+  accepted
 }
 
 fn Planner.position(self, number: Int) -> Int fails NumberError {
@@ -767,6 +779,10 @@ pub Planner is StandIn {
     if not (1 <= first_number <= max_first_number) { return none }
     var planner = Planner { ..fresh, is_trusted: try saved.is_trusted, recent, first_number }
     if not planner.redo(saved.requests, saved.cancellations) { return none }
+    proof only_what_was_asked_matters(
+      planner.requests, whole.requests, whole.cancellations, planner.reserves, planner.capacity,
+      planner.values.size,
+    )
     if planner.requests != saved.requests { return none }
     planner
   }
@@ -775,7 +791,26 @@ pub Planner is StandIn {
 // Makes these requests and cancellations in the order that they came. Returns false if they
 // couldn't have been made.
 fn Planner.redo(edit self, requests: [Request], cancellations: [Cancellation]) -> Bool {
-  for _ in 0..requests.size + cancellations.size {
+  spec is_possible = could_be_made(requests, cancellations, old @capacity)
+    and every request in requests { request.class < (old @values).size }
+
+  proved require @requests.is_empty() and @cancellations.is_empty()
+
+  claim @stand_in()
+    == Saved { ..(old self).stand_in(), requests: @requests, cancellations: @cancellations }
+  claim if result { @cancellations == cancellations }
+  claim if is_possible { result and asks_the_same(@requests, requests) }
+
+  for step in 0..requests.size + cancellations.size {
+    invariant @stand_in()
+      == Saved { ..(old self).stand_in(), requests: @requests, cancellations: @cancellations }
+    invariant @requests.size + @cancellations.size == step
+    invariant @requests.size <= requests.size and @cancellations.is_prefix_of(cancellations)
+    invariant if is_possible {
+      asks_the_same(@requests, requests[..@requests.size])
+        and if cancellations.get(@cancellations.size) is some(next) { next.after >= @requests.size }
+    }
+
     if cancellations.get(@cancellations.size) is some(next) and next.after == @requests.size {
       _ = @cancel(@first_number + next.position) catch _ { return false }
     } else {
@@ -841,6 +876,47 @@ spec fn leaves_room(
 ) -> Bool {
   every upper in 0..class + 1 {
     accepted_from(earlier, upper) + amount <= capacity - held_above(reserves, upper)
+  }
+}
+
+// How these requests would stand if they and the cancellations were made one by one, under these
+// reserves. It doesn't read how they stand now.
+spec fn decided(
+  requests: [Request],
+  cancellations: [Cancellation],
+  reserves: [Int],
+  capacity: Int,
+  classes: Int,
+) -> [Request] {
+  decreases requests.size + cancellations.size
+
+  if cancellations.last() is some(latest) and latest.after >= requests.size {
+    before = decided(requests, cancellations[..cancellations.size - 1], reserves, capacity, classes)
+    return offered(with_cancelled(before, latest.position), reserves, capacity, classes)
+  }
+
+  last = requests.last() else return []
+  earlier = decided(requests[..requests.size - 1], cancellations, reserves, capacity, classes)
+  is_accepted = leaves_room(earlier, reserves, capacity, last.class, last.amount)
+  earlier
+    + [Request { class: last.class, amount: last.amount, is_accepted, may_wait: last.may_wait }]
+}
+
+// Whether nothing too large may wait, and the cancellations are in order and have no repeats.
+spec fn could_be_made(requests: [Request], cancellations: [Cancellation], capacity: Int) -> Bool {
+  (every request in requests { not request.may_wait or request.amount <= capacity })
+    and every i, later in cancellations {
+      later.after <= requests.size and every j in 0..i {
+        cancellations[j].after <= later.after and cancellations[j].position != later.position
+      }
+    }
+}
+
+spec fn asks_the_same(a: [Request], b: [Request]) -> Bool {
+  a.size == b.size and every at, request in a {
+    request.class == b[at].class
+      and request.amount == b[at].amount
+      and request.may_wait == b[at].may_wait
   }
 }
 

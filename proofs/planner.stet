@@ -47,3 +47,39 @@ proof fn earnings_are_limited(requests: [Request], values: [Int]) {
 
   if requests.last() is some(last) { earnings_are_limited(requests[..requests.size - 1], values) }
 }
+
+proof fn only_what_was_asked_matters(
+  a: [Request],
+  b: [Request],
+  cancellations: [Cancellation],
+  reserves: [Int],
+  capacity: Int,
+  classes: Int,
+) {
+  claim if asks_the_same(a, b) {
+    decided(a, cancellations, reserves, capacity, classes)
+      == decided(b, cancellations, reserves, capacity, classes)
+  }
+
+  decreases a.size + cancellations.size
+
+  if cancellations.last() is some(latest) and latest.after >= a.size {
+    only_what_was_asked_matters(
+      a,
+      b,
+      cancellations[..cancellations.size - 1],
+      reserves,
+      capacity,
+      classes,
+    )
+  } else if a.size > 0 and b.size > 0 {
+    only_what_was_asked_matters(
+      a[..a.size - 1],
+      b[..b.size - 1],
+      cancellations,
+      reserves,
+      capacity,
+      classes,
+    )
+  }
+}
