@@ -13,19 +13,26 @@ fn waiting_numbers(requests: [Request], first_number: Int) -> List<Int> {
 
   claim lists_those_waiting(result, requests, first_number)
 
-  var numbers = List<Int>()
+  var waiters = List<(Int, Int)>()
   for at, request in requests {
-    invariant every i, number in numbers {
-      0 <= number - first_number < at and every j in 0..i { numbers[j] < number }
+    invariant every i, waiter in waiters {
+      0 <= waiter.1 < at
+        and requests[waiter.1].waits()
+        and waiter.0 == requests[waiter.1].class
+        and every j in 0..i { waiters[j].1 < waiter.1 }
     }
 
-    invariant every i in 0..at { numbers.has(first_number + i) == requests[i].waits() }
+    invariant every i in 0..at {
+      if requests[i].waits() {
+        any waiter in waiters { waiter.1 == i }
+      }
+    }
 
-    if request.is_waiting() { numbers.push(first_number + at) }
+    if request.is_waiting() { waiters.push((request.class, at)) }
   }
 
-  numbers.sort_by(number => requests[number - first_number].class)
-  numbers
+  waiters.sort_by(((class, _)) => class)
+  waiters.map(((_, at)) => first_number + at)
 }
 
 // Goes through the list once, accepts each request that there's room for, and returns their
