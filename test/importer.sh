@@ -22,6 +22,20 @@ import local/latecomers { Planner }
 fn main() {
   var planner = Planner(10, [90, 20])
   Console.print("{planner.room_for(1)} {planner.decide(1, 5)} {planner.request(1, 5)}")
+  booking = planner.book(0, 6, may_wait: true)
+  Console.print("{booking} {planner.waiting_list()} {planner.cancel(1)} {planner.status(2)}")
+
+  // A program that neither cancels nor waits has no new case to match.
+  decision = planner.request(1, 1) catch e {
+    match e {
+      :unknown_class | :negative_amount => return
+    }
+  }
+
+  match decision {
+    :accepted | :declined(:full) | :declined(:reserved) => {}
+  }
+
   lost = planner.close_period().lost
   Console.print("{lost} {lost.at_most()}")
   for saved in Env.args() { Console.print(json.encode(json.decode<Planner>("{saved}"))) }
