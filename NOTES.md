@@ -1,6 +1,10 @@
 # Notes
 
 ## Open questions
+- **Does "needs no change" cover a pattern that names every field?** I took it not to, since the
+  report has to list the numbers. `Report` and `Request` each gained two fields with defaults, so
+  code that reads, builds or compares them is unaffected. But `Report { reserves, earned, lost } = …`
+  now needs a `..`, and printing a whole one shows the new fields.
 - **What happens when the numbers run out?** A number is an Int, and no call may panic or refuse a
   good request. So once more than 9 x 10^18 have been given, the next close starts again from 1.
   That's centuries away at any speed, unless a saved file is edited.

@@ -40,14 +40,68 @@ season. Run it with `stet run demo/main.stet`.
 |-|-|
 | `Planner(capacity, values, options)` | Makes a planner. `values` has what a unit earns in each class, highest first. `options` may be left out. |
 | `request(class, amount)` | Accepts the whole amount or declines it. Class 0 is the most valuable. |
+| `book(class, amount, may_wait)` | Makes a request too, and returns its `number` and `answer`. `may_wait` is false if it's left out. |
+| `cancel(number)` | Cancels a request of the open period. Returns the waiting numbers that were then accepted. |
+| `status(number)` | Says whether a request of the open period is accepted, waiting, declined or cancelled. |
+| `waiting_list()` | Returns the numbers that wait, in the list's order. |
 | `decide(class, amount)` | Says what `request` would answer, and records nothing. |
 | `room_for(class)` | Returns the largest amount that the class would be given now. |
-| `close_period()` | Returns `reserves`, `earned` and `lost`, and starts the next period. |
+| `close_period()` | Returns `reserves`, `earned`, `lost`, `accepted_at_close` and `lapsed`, and starts the next period. |
 | `json.encode(planner)`, `json.decode<Planner>(text)` | Saves and loads it, even in the middle of a period. |
 
 A bad setup fails with a `SetupError`, and an unknown class or a negative amount with a
 `RequestError`. Pass in every request once, even when you know that it will be declined, since
 that's the demand that the planner learns from.
+
+## Cancelling and waiting
+```stet
+import local/latecomers { Options, Planner }
+
+fn main() {
+  // 4 of the 10 hours are held for class 0.
+  var planner = Planner(10, [90, 20], Options { starting_reserves: [4] })
+  first = planner.book(1, 6)
+  for hours in [5, 4, 3] {
+    booking = planner.book(1, hours, may_wait: true)
+    Console.print("number {booking.number} asks for {hours}: {booking.answer}")
+  }
+
+  accepted = planner.cancel(first.number)
+  Console.print("cancelling {first.number} accepts {accepted}, and {planner.waiting_list()} wait")
+
+  report = planner.close_period()
+  Console.print("the close accepts {report.accepted_at_close}, and {report.lapsed} lapse")
+}
+```
+```text
+number 2 asks for 5: waiting
+number 3 asks for 4: waiting
+number 4 asks for 3: waiting
+cancelling 1 accepts [2], and [3, 4] wait
+the close accepts [3], and [4] lapse
+```
+- **Numbers** count from 1 and go on across periods. Each `request` or `book` uses one, unless it
+  fails.
+- **A request that may wait** joins the list if it would be declined, unless it's larger than the
+  capacity. It takes no room there. The list has the highest-ranked class first, and within a class
+  the earliest request.
+- **A cancellation** frees its room at once, under the same reserves. The list is then gone through,
+  and each request is accepted if a new one like it would be. The others keep their places. A
+  declined request is never accepted later.
+- **The close** goes through the list once more, with the capacity as the only limit. Whoever still
+  doesn't fit lapses.
+
+`cancel` and `status` fail with a `NumberError`: `:never_given`, `:period_closed`, or for `cancel`,
+`:already_cancelled`. A cancelled request counts in neither earnings, hindsight nor demand.
+
+**The learning doesn't allow for the list.** Reserves move exactly as if the cancelled requests had
+never been made, and nobody had been willing to wait. So held room that nobody came for counts as
+wasted, even if the close sold it to the list, and a valuable request that was crowded out counts as
+lost, even if it waited and got in.
+
+With 150,000 requests, a third of them waiting, 10,000 cancellations took 0.02 s in all. With a
+million requests, 100,000 took 0.5 s. Loading makes the open period's requests and cancellations
+again, so it takes at least as long as they did.
 
 ## How it learns
 `reserves[i]` is held for classes 0 to `i` together, so the classes below them may take at most
@@ -96,40 +150,57 @@ a close of 300 requests took 0.1 s with 10 classes, and 0.5 s with 30.
 
 ## What's proved
 **Decisions**
-- The amounts accepted in a period never exceed the capacity, or take what's held for better
-  classes.
-- A request is declined only if it would do one of those.
+- The requests that stand accepted never exceed the capacity. Until the close, they never take
+  what's held for better classes.
+- A request is declined, or made to wait, only if it would do one of those.
 - If a request would be accepted, the same request from a more valuable class would be too.
 - The capacity, the values and the options stay as they were given. A request adds to the period's
-  record, and leaves the reserves and the rest of what was learned alone.
+  record. Neither it nor a cancellation changes the reserves or the rest of what was learned.
+
+**Cancelling and waiting**
+- Numbers count on from 1, across periods, until they near the largest Int (see
+  [NOTES.md](NOTES.md)).
+- A request waits just if it may, would be declined, and is no larger than the capacity.
+- `waiting_list()` has all that wait, in the order above, and `status` says how a request stands.
+- A cancellation cancels only that request. It and the close accept just those that going through
+  the list in order would, and report them in that order. The close reports the rest as lapsed.
+- Nobody is left waiting whom the planner would accept as a new request, and nobody lapses who fits
+  in what the close leaves unused.
+- An accepted request stays accepted unless it's cancelled. A cancelled or declined one is never
+  accepted later.
 
 **Reserves**
 - They're whole numbers from 0 to the capacity, and stay nested in class order.
 - They change only when a period closes, and never move away from the demand above or past it.
+  That demand leaves out cancelled requests.
 - One between two classes of the same value rises only as far as the reserve before it pushes it.
 - They move only if the planner's own count says that it pays. That count is only tested.
 - The first reserve is only ever moved to 0, or to a level that would hold a remembered request from
   class 0. So if those are all for 800, it's never moved to 796.
 
 **Reports**
-- `earned` is the value of the accepted requests.
+- `earned` is the value of the requests that stand accepted after the close.
 - `lost` is what the best choice of whole requests would have earned, less `earned`, in a period of
-  any length. If it's a range, the true loss is inside it, and `lost.at_most()` is its top. It's
-  never negative.
+  any length. That choice leaves out cancelled requests. If it's a range, the true loss is inside
+  it, and `lost.at_most()` is its top. It's never negative.
 - It's one number whenever `hindsight_steps` is at least the number of requests times
   (the capacity + 1). Far fewer steps are usually enough.
 
 **Saving and running**
-- A setup or a request fails only if it's bad, and the error names something that's wrong with it.
-- A planner that's saved as JSON is loaded as the same planner. Any planner that loads keeps the
-  rules above, even if its file was edited.
+- A setup, a request or a number is refused only if it's bad, and the error names something that's
+  wrong with it. A call that fails changes nothing.
+- A planner that's saved as JSON is loaded as the same planner, with its numbers, its list and its
+  cancellations. Any planner that loads keeps the rules above, even if its file was edited.
 - It remembers at most twice `steadiness` periods, and never more than 500.
 - No call panics or loops forever, with numbers of any size, so a program that says `must not panic`
   can use it. The proofs don't cover running out of memory, or how long a call takes.
 
 ## What's only tested
 - That reserves do move, up and down, by the rule above. It's compared with a slow model, in full
-  for two classes and in part for three.
+  for two classes and in part for three. Worked cases check that each of six reserves rises, and is
+  rounded down to whole requests.
+- That reserves move exactly as if cancelled requests had never been made and nobody had waited.
+  They're compared with those of a second planner, which hears of neither.
 - That a replay earns what a planner would have, or close to it for a shortened period.
 - That a regular load that pays for its room isn't declined, and that a lower `steadiness` follows
   change sooner and a higher one wanders less.
@@ -140,7 +211,8 @@ a close of 300 requests took 0.1 s with 10 classes, and 0.5 s with 30.
 - That the search stops after `hindsight_steps`, and that it needs few steps in some common cases.
   No proof says how narrow a range is, or that more steps never widen it.
 - The defaults in `Options`, and the text that a loss is shown as.
-- That files in today's saved form and the one before it still load.
+- That files in today's saved form and the two before it still load.
 - That a remembered period is short, and that a period of a million requests takes at most 2 s.
+  So does one with 50,000 waiting and 10,000 cancellations.
 
-The times, the memory and the percentages in "How it learns" were measured by hand.
+The other times, the memory and the percentages above were measured by hand.
