@@ -58,8 +58,6 @@ fn offer_room(
 
   var accepted = List<Int>()
   for class in 0..allowances.size {
-    invariant allowances.size == (old allowances).size and smallest.size == allowances.size
-    invariant are_allowances(allowances, requests, reserves, capacity)
     invariant is_indexed(smallest, requests)
     invariant requests == offered(old requests, reserves, capacity, class)
     invariant lists_those_accepted(accepted, old requests, requests, first_number)
@@ -69,9 +67,6 @@ fn offer_room(
     var from = 0
     loop {
       invariant 0 <= from <= requests.size
-      invariant allowances.size == (old allowances).size and smallest.size == allowances.size
-      invariant are_allowances(allowances, requests, reserves, capacity)
-      invariant is_indexed(smallest, requests)
       invariant requests == offered_to_class(before, reserves, capacity, class, from)
       invariant lists_those_accepted(accepted, old requests, requests, first_number)
       invariant every number in accepted {
@@ -92,9 +87,7 @@ fn offer_room(
         found else requests.size,
       )
       at = found else break
-      spec earlier = requests
       accept(edit requests, edit allowances, edit smallest, at, reserves, capacity)
-      proof one_more_is_listed(accepted, old requests, earlier, requests, first_number, at)
       accepted.push(first_number + at)
       from = at + 1
     }

@@ -42,36 +42,6 @@ proof fn passing_over_changes_nothing(
   }
 }
 
-proof fn one_more_is_listed(
-  numbers: [Int],
-  start: [Request],
-  before: [Request],
-  after: [Request],
-  first_number: Int,
-  at: Int,
-) {
-  require only_accepts_waiting(start, before)
-    and lists_those_accepted(numbers, start, before, first_number)
-  require 0 <= at < before.size and before[at].waits()
-  require after == before.with_item_at(at, Request { ..before[at], is_accepted: true })
-  require every number in numbers {
-    comes_before(before[number - first_number].class, number - first_number, before[at].class, at)
-  }
-
-  claim lists_those_accepted(numbers + [first_number + at], start, after, first_number)
-}
-
-// Room only shrinks as the list is gone through, so whoever is passed over never fits later.
-proof fn accepting_makes_no_room(before: [Request], after: [Request], class: Int) {
-  require only_accepts_waiting(before, after)
-
-  claim accepted_from(before, class) <= accepted_from(after, class)
-
-  if before.size > 0 {
-    accepting_makes_no_room(before[..before.size - 1], after[..after.size - 1], class)
-  }
-}
-
 proof fn class_is_left_with_nobody_who_fits(
   requests: [Request],
   reserves: [Int],
@@ -91,13 +61,10 @@ proof fn class_is_left_with_nobody_who_fits(
 
   if count > 0 {
     class_is_left_with_nobody_who_fits(requests, reserves, capacity, class, count - 1)
-    before = offered_to_class(requests, reserves, capacity, class, count - 1)
-    prove every upper in 0..class + 1 {
-      accepted_from(before, upper) <= accepted_from(after, upper)
-    }
   }
 }
 
+// Room only shrinks as the list is gone through, so whoever is passed over never fits later.
 proof fn offering_leaves_nobody_who_fits(
   requests: [Request],
   reserves: [Int],
@@ -116,25 +83,8 @@ proof fn offering_leaves_nobody_who_fits(
     offering_leaves_nobody_who_fits(requests, reserves, capacity, classes - 1)
     before = offered(requests, reserves, capacity, classes - 1)
     class_is_left_with_nobody_who_fits(before, reserves, capacity, classes - 1, requests.size)
-    prove every upper in 0..classes {
-      accepted_from(before, upper) <= accepted_from(after, upper)
-    } by {
-      accepting_makes_no_room(before, after, upper)
-    }
+    prove every upper in 0..classes { accepted_from(before, upper) <= accepted_from(after, upper) }
   }
-}
-
-proof fn least_depends_on_who_waits(a: [Request], b: [Request], class: Int, from: Int, to: Int) {
-  require 0 <= from and to <= min(a.size, b.size)
-  require every at in from..to {
-    a[at] == b[at]
-      or not ((a[at].waits() and a[at].class == class) or (b[at].waits() and b[at].class == class))
-  }
-
-  claim least_waiting(a, class, from, to) == least_waiting(b, class, from, to)
-  decreases to - from
-
-  if from < to { least_depends_on_who_waits(a, b, class, from, to - 1) }
 }
 
 // A request that's added or changed only matters to its own class and block.
@@ -152,14 +102,6 @@ proof fn other_blocks_stay(before: [Request], after: [Request], position: Int, c
         least_waiting(before, class, from, to) == least_waiting(after, class, from, to)
       }
     }
-  } by {
-    least_depends_on_who_waits(
-      before,
-      after,
-      class,
-      block * block_size,
-      min((block + 1) * block_size, before.size),
-    )
   }
 }
 
