@@ -6,7 +6,7 @@
   code that reads, builds or compares them is unaffected. But `Report { reserves, earned, lost } = …`
   now needs a `..`, and printing a whole one shows the new fields.
 - **What happens when the numbers run out?** A number is an Int, and no call may panic or refuse a
-  good request. So once more than 9 x 10^18 have been given, the next close starts again from 1.
+  good request. So once about 9.15 x 10^18 have been given, the next close starts again from 1.
   That's centuries away at any speed, unless a saved file is edited.
 
 ## Rules that must always hold
