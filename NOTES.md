@@ -1,13 +1,12 @@
 # Notes
 
 ## Open questions
-- **Does "needs no change" cover a pattern that names every field?** I took it not to, since the
-  report has to list the numbers. `Report` and `Request` each gained two fields with defaults, so
-  code that reads, builds or compares them is unaffected. But `Report { reserves, earned, lost } = …`
-  now needs a `..`, and printing a whole one shows the new fields.
-- **What happens when the numbers run out?** A number is an Int, and no call may panic or refuse a
-  good request. So once about 9.15 x 10^18 have been given, the next close starts again from 1.
-  That's centuries away at any speed, unless a saved file is edited.
+- **What if a raised amount doesn't fit?** The ticket doesn't say. Rules 1 and 5 still hold, so I took
+  it that the change fails, as full or reserved, unless a new request of that class for the extra
+  would be accepted. The request keeps its old amount. The extra doesn't wait, and isn't learned from
+  as demand, since a change that fails leaves the planner as it was.
+- **Who gets the room that a lowered amount frees?** The ticket doesn't say. Rule 11 still holds, so
+  the waiting list is offered it at once, as after a cancellation. So a change can't always be undone.
 
 ## Rules that must always hold
 1. The requests that stand accepted never add up to more than the capacity.
@@ -16,13 +15,14 @@
 4. Reserves, and the rest of what was learned, change only when a period closes. The capacity, the
    values and the options never change.
 5. Until the close, cheaper classes never have room that's held for better ones. A request is
-   declined or made to wait only if it would take such room or doesn't fit.
+   declined, made to wait or refused a larger amount only if it would take such room or doesn't fit.
 6. A reserve never falls when the demand above it reached it, never rises when it didn't, and never
    moves past that demand. Between two classes of the same value, it rises only as far as the
    reserve before it pushes it.
 7. The value reported as lost is what the best choice of that period's requests would have earned,
    less what was earned. If it's a range, the true loss is inside it.
-8. A planner that's saved is loaded as the same planner, with its numbers, list and cancellations.
+8. A planner that's saved is loaded as the same planner, with its numbers, list, cancellations and
+   changes.
 9. No call panics or loops forever.
 10. Reserves move only if that pays, by the rule in README.md. So room that has been paying for a
     large request isn't whittled away until that request no longer fits.
@@ -34,6 +34,9 @@
     as if it had never been made, and nobody had been willing to wait.
 14. Requests are numbered from 1, across periods, so a late cancellation can't hit somebody else's
     booking. A call that fails changes nothing, and uses no number.
+15. Only an accepted request's amount can be changed. It keeps its number and its class, and counts
+    once, where it first came, at its latest amount. Reserves move exactly as if it had asked for
+    that amount from the start.
 
 ## Other rules
 - A request that's larger than the whole capacity is declined, even if it's willing to wait. It
@@ -54,9 +57,13 @@
 - A planner that was saved without any past periods, in the form with `carries` and `divisor`, has
   its reserves trusted like starting ones, unless its `divisor` is 1, as a new planner's was.
 - A planner that was saved before requests had numbers has its open period's numbered from 1.
-- Loading refuses a saved planner whose decisions don't follow from its reserves, its requests and
-  its cancellations, in the order that they came.
+- Loading refuses a saved planner whose decisions don't follow from its reserves, its requests, its
+  cancellations and its changes, in the order that they came. So each change is kept until the close.
+- A change that's wrong in several ways fails for the first of these: its number, a request that
+  isn't accepted, a negative amount, and no room.
+- Once about 9.15 x 10^18 numbers have been given, the next close starts again from 1.
+- A later version may add fields with defaults to a public record, so a pattern on one needs a `..`.
 - A cancelled request stays in `requests`, marked as cancelled, until the period closes.
 - The waiting list has the highest-ranked class first, and within a class the earliest request. It's
-  gone through after each cancellation, and at the close with the capacity as the only limit. A
-  request that doesn't fit whole is passed over, and nothing waits into the next period.
+  gone through after each cancellation or change, and at the close with the capacity as the only
+  limit. A request that doesn't fit whole is passed over, and nothing waits into the next period.
