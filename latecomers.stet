@@ -128,6 +128,26 @@ NumberError is Shown {
   }
 }
 
+pub type ChangeError =
+  | never_given
+  | period_closed
+  | not_accepted
+  | negative_amount
+  | no_room(Reason)
+
+ChangeError is Shown {
+  fn text(self) -> Text {
+    match self {
+      :never_given => "no request has been given that number"
+      :period_closed => "that request's period has closed"
+      :not_accepted => "only an accepted request can be changed"
+      :negative_amount => "an amount can't be negative"
+      :no_room(:full) => "there's no room for the larger amount"
+      :no_room(:reserved) => "the larger amount needs room that's held for more valuable classes"
+    }
+  }
+}
+
 pub type Decision = accepted | declined(Reason)
 
 // A request is declined as `reserved` if it fits, but the room is held for more valuable classes.
@@ -227,9 +247,10 @@ pub type Planner {
 
   claim @smallest.size == @values.size and is_indexed(@smallest, @requests)
 
-  // A request changes only by being cancelled, or by being accepted while it waits. So one that's
-  // accepted stays so unless it's cancelled, and one that's cancelled or declined never is.
-  claim every pub method except [close_period] {
+  // Apart from its amount, a request changes only by being cancelled, or by being accepted while it
+  // waits. So one that's accepted stays so unless it's cancelled, and one that's cancelled or
+  // declined never is. `change_amount` has its own claim of this.
+  claim every pub method except [close_period, change_amount] {
     every at, before in old @requests {
       @requests.get(at) is some(after)
         and (after == before
@@ -502,6 +523,49 @@ pub fn Planner.cancel(edit self, number: Int) -> List<Int> fails NumberError {
   )
   prove @cancellations[..@cancellations.size - 1] == old @cancellations
   accepted
+}
+
+// Changes the amount of an accepted request of the open period. It can grow by as much as
+// `room_for` its class, and any room that it gives up is offered to the waiting list. Returns the
+// numbers that were accepted, in the list's order.
+pub fn Planner.change_amount(edit self, number: Int, amount: Int) -> List<Int> fails ChangeError {
+  // That request stays accepted, in its place and its class. Nobody else loses any room.
+  claim if succeeds {
+    @requests.size == (old @requests).size and every at, before in old @requests {
+      if at == number - @first_number {
+        @requests[at] == Request { ..before, amount, is_accepted: true }
+      } else {
+        @requests[at] == before
+          or (before.waits() and @requests[at] == Request { ..before, is_accepted: true })
+      }
+    }
+  }
+
+  claim if fails { identical(self, old self) }
+
+  position = @position(number) catch e {
+    fail if e is :period_closed { :period_closed } else { :never_given }
+  }
+
+  request = @requests[position]
+  if not request.is_accepted { fail :not_accepted }
+  if amount < 0 { fail :negative_amount }
+  extra = amount - request.amount
+  if extra > 0 and (@decide(request.class, extra) catch _ { never }) is :declined(reason) {
+    fail :no_room(reason)
+  }
+
+  for edit allowance in @allowances[..request.class + 1] { allowance -= extra }
+  @requests[position] = Request { ..request, amount }
+  note_changed(edit @smallest, @requests, position, proof_only(old @requests))
+  offer_room(
+    edit @requests,
+    edit @allowances,
+    edit @smallest,
+    @first_number,
+    proof_only(@reserves),
+    proof_only(@capacity),
+  )
 }
 
 fn Planner.position(self, number: Int) -> Int fails NumberError {

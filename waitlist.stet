@@ -180,7 +180,7 @@ fn note_added(edit smallest: List<Smallest>, requests: [Request]) {
   }
 }
 
-// Updates `smallest` for a request that has just been accepted or cancelled.
+// Updates `smallest` for a request that has just been accepted, cancelled or changed.
 fn note_changed(
   edit smallest: List<Smallest>,
   requests: [Request],
