@@ -185,6 +185,10 @@ fn Request.is_waiting(self) -> Bool { @status() is :waiting }
 // The period's request at this position was cancelled, when `after` requests had been made.
 pub data Cancellation { position: Size, after: Size } where position < after
 
+// The amount of the period's request at this position was changed, when `after` requests and
+// cancellations had been made in all.
+pub data Change { position: Size, after: Int, from: Int, to: Int } where from >= 0 and to >= 0
+
 pub type Planner {
   pub readonly capacity: Int,
 
@@ -192,14 +196,15 @@ pub type Planner {
   pub readonly values: List<Int>,
   pub readonly reserves: List<Int>,
 
-  // This period's requests, in the order that they came.
+  // This period's requests, in the order that they came, at their latest amounts.
   pub readonly requests: List<Request>,
 
   // The number of this period's first request. The others count on from it.
   pub readonly first_number: Int,
 
-  // In the order that they came. They're kept so that a load can decide the period again.
+  // Each in the order that they came. They're kept so that a load can decide the period again.
   cancellations: List<Cancellation>,
+  changes: List<Change>,
 
   // For each class, how much more it and the classes below it may take between them.
   allowances: List<Int>,
@@ -356,6 +361,7 @@ pub fn Planner.new(capacity: Int, values: [Int], options: Options = Options {}) 
     requests: [],
     first_number: 1,
     cancellations: [],
+    changes: [],
     allowances,
     smallest: List.filled(values.size, Smallest()),
     steadiness: options.steadiness,
@@ -558,6 +564,9 @@ pub fn Planner.change_amount(edit self, number: Int, amount: Int) -> List<Int> f
   for edit allowance in @allowances[..request.class + 1] { allowance -= extra }
   @requests[position] = Request { ..request, amount }
   note_changed(edit @smallest, @requests, position, proof_only(old @requests))
+
+  after = @requests.size + @cancellations.size
+  @changes.push(Change { position, after, from: request.amount, to: amount })
   offer_room(
     edit @requests,
     edit @allowances,
@@ -652,6 +661,7 @@ pub fn Planner.close_period(edit self) -> Report {
   @first_number = if next <= max_first_number { next } else { 1 }
   @requests.clear()
   @cancellations.clear()
+  @changes.clear()
   @smallest.fill(Smallest())
   Report { reserves: @reserves, earned, lost, accepted_at_close, lapsed }
 }
@@ -775,6 +785,9 @@ pub data Saved {
   first_number: Int = 1,
   cancellations: List<Cancellation> = [],
 
+  // Files from before amounts could be changed lack this.
+  changes: List<Change> = [],
+
   // Files in the first form have these in place of `is_trusted` and `recent`.
   carries: List<Carry>? = none,
   divisor: Int? = none,
@@ -809,6 +822,7 @@ pub Planner is StandIn {
       requests: @requests,
       first_number: @first_number,
       cancellations: @cancellations,
+      changes: @changes,
     }
   }
 
@@ -842,19 +856,36 @@ pub Planner is StandIn {
     first_number = saved.first_number
     if not (1 <= first_number <= max_first_number) { return none }
     var planner = Planner { ..fresh, is_trusted: try saved.is_trusted, recent, first_number }
-    if not planner.redo(saved.requests, saved.cancellations) { return none }
+    asked = try at_first_amounts(saved.requests, saved.changes)
+    if not planner.redo(asked, saved.cancellations, saved.changes) { return none }
     proof only_what_was_asked_matters(
       planner.requests, whole.requests, whole.cancellations, planner.reserves, planner.capacity,
       planner.values.size,
     )
-    if planner.requests != saved.requests { return none }
+    if planner.requests != saved.requests or planner.changes != saved.changes { return none }
     planner
   }
 }
 
-// Makes these requests and cancellations in the order that they came. Returns false if they
-// couldn't have been made.
-fn Planner.redo(edit self, requests: [Request], cancellations: [Cancellation]) -> Bool {
+// Undoes the changes, latest first. Returns none if one is to a request that isn't there.
+fn at_first_amounts(requests: [Request], changes: [Change]) -> List<Request>? {
+  var asked = copy requests
+  for change in reverse changes {
+    request = try asked.get(change.position)
+    asked[change.position] = Request { ..request, amount: change.from }
+  }
+
+  asked
+}
+
+// Makes these requests, cancellations and changes in the order that they came. Returns false if
+// they couldn't have been made.
+fn Planner.redo(
+  edit self,
+  requests: [Request],
+  cancellations: [Cancellation],
+  changes: [Change],
+) -> Bool {
   spec is_possible = could_be_made(requests, cancellations, old @capacity)
     and every request in requests { request.class < (old @values).size }
 
@@ -865,7 +896,7 @@ fn Planner.redo(edit self, requests: [Request], cancellations: [Cancellation]) -
   claim if result { @cancellations == cancellations }
   claim if is_possible { result and asks_the_same(@requests, requests) }
 
-  for step in 0..requests.size + cancellations.size {
+  for step in 0..requests.size + cancellations.size + changes.size {
     invariant @stand_in()
       == Saved { ..(old self).stand_in(), requests: @requests, cancellations: @cancellations }
     invariant @requests.size + @cancellations.size == step
@@ -875,7 +906,11 @@ fn Planner.redo(edit self, requests: [Request], cancellations: [Cancellation]) -
         and if cancellations.get(@cancellations.size) is some(next) { next.after >= @requests.size }
     }
 
-    if cancellations.get(@cancellations.size) is some(next) and next.after == @requests.size {
+    made = @requests.size + @cancellations.size
+    if changes.get(@changes.size) is some(change) and change.after == made {
+      _ = @change_amount(@first_number + change.position, change.to) catch _ { return false }
+    } else if cancellations.get(@cancellations.size) is some(next)
+        and next.after == @requests.size {
       _ = @cancel(@first_number + next.position) catch _ { return false }
     } else {
       request = requests.get(@requests.size) else return false

@@ -114,3 +114,24 @@ test "a change to or from the largest capacity doesn't overflow" {
 
   expect planner.close_period().earned == Int.max_value()
 }
+
+fn reload_if(is_saved: Bool, edit planner: Planner) {
+  if is_saved { planner = json.decode<Planner>(json.encode(planner)) }
+}
+
+test "a request that was declined before a change stays so, even if the planner is saved" {
+  is_saved = each(false, true)
+  var planner = Planner(10, [90, 20])
+  expect planner.book(1, 8) == Booking { number: 1, answer: :accepted }
+  reload_if(is_saved, edit planner)
+  expect planner.book(1, 3) == Booking { number: 2, answer: :declined(:full) }
+  reload_if(is_saved, edit planner)
+  expect planner.change_amount(1, 5).is_empty()
+  reload_if(is_saved, edit planner)
+  expect planner.book(1, 3) == Booking { number: 3, answer: :accepted }
+  reload_if(is_saved, edit planner)
+  expect planner.room_for(1) == 2 and planner.status(2) == :declined
+  expect planner.close_period() == Report { reserves: [0], earned: 160, lost: :exactly(0) }
+  reload_if(is_saved, edit planner)
+  expect planner.reserves == [0] and planner.room_for(1) == 10
+}

@@ -205,3 +205,54 @@ test "a planner is saved with its list, and refused if somebody waits who should
     ) fails json.Error { .. }
   }
 }
+
+// Users have files in this form too. Number 2 was declined before number 1 was lowered, and number
+// 3 was raised into room that a cancellation had just freed.
+const with_changes = `{"capacity":10,"values":[9,2],"steadiness":50,"hindsight_steps":1000,`
+  + `"reserves":[0],"is_trusted":false,"recent":[],"requests":[`
+  + `{"class":1,"amount":5,"is_accepted":false,"is_cancelled":true},`
+  + `{"class":1,"amount":3,"is_accepted":false},{"class":1,"amount":9,"is_accepted":true}],`
+  + `"cancellations":[{"position":0,"after":3}],"changes":[`
+  + `{"position":0,"after":2,"from":8,"to":5},{"position":2,"after":4,"from":4,"to":10},`
+  + `{"position":2,"after":4,"from":10,"to":9}]}`
+
+test "a planner is saved with its changes, until the period closes" {
+  var planner = Planner(10, [9, 2], Options { hindsight_steps: 1000 })
+  for amount in [8, 3] { _ = planner.request(1, amount) }
+  _ = planner.change_amount(1, 5)
+  _ = planner.request(1, 4)
+  _ = planner.cancel(1)
+  for amount in [10, 9] { _ = planner.change_amount(3, amount) }
+  expect json.encode(planner) == with_changes
+  expect json.encode(json.decode<Planner>(with_changes)) == with_changes
+  _ = planner.close_period()
+  expect not json.encode(planner).contains("changes")
+}
+
+test "decisions that don't follow from the changes, or changes that would fail, are refused" {
+  (good, bad) = each(
+    (`"after":2`, `"after":-1`),
+    (`"after":2`, `"after":1`),
+    (`"after":2`, `"after":3`),
+    (`"after":4,"from":4`, `"after":3,"from":4`),
+    (`"after":4,"from":10`, `"after":5,"from":10`),
+    (`"position":0,"after":2`, `"position":1,"after":2`),
+    (`"position":0,"after":2`, `"position":3,"after":2`),
+    (`"from":8`, `"from":7`),
+    (`"from":8`, `"from":-1`),
+    (`"from":10`, `"from":9`),
+    (`"to":5`, `"to":4`),
+    (`"amount":9`, `"amount":10`),
+    (`10},{"position":2,"after":4,"from":10`, `11},{"position":2,"after":4,"from":11`),
+    (`"changes"`, `"other"`),
+  )
+
+  expect json.decode<Planner>(with_changes.replace(good, bad)) fails json.Error { .. }
+}
+
+test "a period that was saved in an earlier form can have its amounts changed" {
+  (text, number, room) = each((saved_planner, 1, 4), (with_cancellation, 3, 8))
+  var planner = json.decode<Planner>(text)
+  expect planner.change_amount(number, 2).is_empty()
+  expect json.decode<Planner>(json.encode(planner)).room_for(1) == room
+}
