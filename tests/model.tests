@@ -1,18 +1,26 @@
 // Compares the planner, as a user sees it, with a slow model written from the rules in NOTES.md.
 import json
-import latecomers { Options, Planner, Status }
+import latecomers { ChangeError, Options, Planner, Status }
 import random
 
 type Class = Int where 0 <= it <= 3
 type Amount = Int where 0 <= it <= 14
 type Gap = Int where 0 <= it <= 6
+type NewAmount = Int where -1 <= it <= 15
 
-// A cancellation says how many requests back to go.
-type Step = request(Class, Amount) | wait(Class, Amount) | cancel(Gap) | reload | close
+// A cancellation or a change says how many requests back to go.
+type Step =
+  | request(Class, Amount)
+  | wait(Class, Amount)
+  | cancel(Gap)
+  | change(Gap, NewAmount)
+  | reload
+  | close
 
 data Asked { number: Int, class: Int, amount: Int, status: Status }
 
-// `plain` is never told of cancelled requests, or that anybody would wait.
+// `plain` is never told of cancelled requests, or that anybody would wait. It hears of a changed
+// request once, at its latest amount.
 data Model { plain: Planner, period: List<Asked> = [], last_number: Int = 0 }
 
 // Whether a set of sales fits, and leaves every reserve to the classes that it's held for.
@@ -112,6 +120,31 @@ fn check_cancel(edit planner: Planner, edit model: Model, number: Int) {
   expect planner.cancel(number) == model.go_through_list(planner.reserves)
 }
 
+// Makes a change if all that's accepted would then be allowed, or else returns why it can't.
+fn Model.change(edit self, number: Int, amount: Int) -> ChangeError? {
+  if not (1 <= number <= @last_number) { return :never_given }
+  at = @period.find_where(asked => asked.number == number) else return :period_closed
+  if @period[at].status != :accepted { return :not_accepted }
+  if amount < 0 { return :negative_amount }
+  others = @with_status(:accepted).filter(asked => asked.number != number)
+  sales = others + [Asked { ..@period[at], amount }]
+  if not is_allowed(sales, @plain.capacity, []) { return :no_room(:full) }
+  if not is_allowed(sales, @plain.capacity, @plain.reserves) { return :no_room(:reserved) }
+  @period[at].amount = amount
+  none
+}
+
+fn check_change(edit planner: Planner, edit model: Model, number: Int, amount: Int) {
+  saved = json.encode(planner)
+  error = model.change(number, amount)
+  accepted = planner.change_amount(number, amount) catch e {
+    expect e == error and json.encode(planner) == saved
+    return
+  }
+
+  expect error is none and accepted == model.go_through_list(planner.reserves)
+}
+
 fn check_standing(planner: Planner, model: Model) {
   expect planner.waiting_list() == model.waiting_list()
   for asked in model.period { expect planner.status(asked.number) == asked.status }
@@ -147,6 +180,8 @@ fn check_step(edit planner: Planner, edit model: Model, step: Step) {
     :request(class, amount) => check_request(edit planner, edit model, class, amount)
     :wait(class, amount) => check_request(edit planner, edit model, class, amount, may_wait: true)
     :cancel(back) => check_cancel(edit planner, edit model, model.last_number + 1 - back)
+    :change(back, amount) =>
+      check_change(edit planner, edit model, model.last_number + 1 - back, amount)
     :reload => planner = json.decode<Planner>(json.encode(planner))
     :close => check_close(edit planner, edit model)
   }
@@ -175,6 +210,31 @@ test "it agrees with the model in busy periods, where room is held and many wait
           edit model,
           model.last_number + 1 - rng.below(model.period.size + 3),
         )
+        else =>
+          check_request(edit planner, edit model, rng.below(4), rng.below(15), rng.below(4) > 0)
+      }
+
+      check_standing(planner, model)
+    }
+
+    check_close(edit planner, edit model)
+  }
+}
+
+test "it agrees with the model in busy periods where many amounts are changed too" {
+  var rng = random.new(each(0..40))
+  starting_reserves = [rng.below(30), rng.below(30), rng.below(30)].sorted()
+  var planner = Planner(40, [30, 9, 9, 2], Options { starting_reserves, steadiness: 1 })
+  var model = Model { plain: planner }
+  for _ in 0..6 {
+    for _ in 0..70 {
+      any_number = model.last_number + 1 - rng.below(model.period.size + 3)
+      accepted_number = rng.choice(model.with_status(:accepted))?.number else any_number
+      number = if rng.below(4) == 0 { any_number } else { accepted_number }
+      match rng.below(10) {
+        0 => check_step(edit planner, edit model, :reload)
+        1 => check_cancel(edit planner, edit model, number)
+        2..=5 => check_change(edit planner, edit model, number, rng.between(-1, 15))
         else =>
           check_request(edit planner, edit model, rng.below(4), rng.below(15), rng.below(4) > 0)
       }
