@@ -238,9 +238,16 @@ pub type Planner {
   claim nobody_fits(@requests, @reserves, @capacity)
 
   // Each request was accepted just if there was room for it when it came, or when a cancellation
-  // had the list gone through.
-  claim @requests == decided(@requests, @cancellations, @reserves, @capacity, @values.size)
-  claim could_be_made(@requests, @cancellations, @capacity)
+  // or a change had the list gone through. Each change was to an accepted request, and had room.
+  claim decided(
+    first_asked(@requests, @changes),
+    @cancellations,
+    @changes,
+    @reserves,
+    @capacity,
+    @values.size,
+  ) == @requests
+  claim could_be_made(first_asked(@requests, @changes), @cancellations, @changes, @capacity)
   claim every at, request in @requests {
     request.is_cancelled == any cancellation in @cancellations { cancellation.position == at }
   }
@@ -438,6 +445,8 @@ pub fn Planner.book(edit self, class: Int, amount: Int, may_wait: Bool = false) 
         + [Request { class, amount, is_accepted: result.answer is :accepted, may_wait: would_wait }]
   }
 
+  claim @cancellations == old @cancellations and @changes == old @changes
+
   can_wait = may_wait and amount <= @capacity
   answer: Answer = match @decide(class, amount) {
     :accepted => :accepted
@@ -452,7 +461,15 @@ pub fn Planner.book(edit self, class: Int, amount: Int, may_wait: Bool = false) 
 
   @requests.push(Request { class, amount, is_accepted, may_wait: can_wait })
   note_added(edit @smallest, @requests)
-  prove @requests[..@requests.size - 1] == old @requests
+  proof only_what_was_asked_matters(
+    first_asked(old @requests, @changes),
+    first_asked(@requests, @changes)[..@requests.size - 1],
+    @cancellations,
+    @changes,
+    @reserves,
+    @capacity,
+    @values.size,
+  )
   Booking { number, answer }
 }
 
@@ -499,6 +516,13 @@ pub fn Planner.cancel(edit self, number: Int) -> List<Int> fails NumberError {
       and lists_those_accepted(result, freed, @requests, @first_number)
   }
 
+  claim @changes == old @changes
+    and if succeeds {
+      @cancellations
+        == old @cancellations
+          + [Cancellation { position: number - @first_number, after: @requests.size }]
+    }
+
   position = @position(number)
   request = @requests[position]
   if request.is_cancelled { fail :already_cancelled }
@@ -520,9 +544,10 @@ pub fn Planner.cancel(edit self, number: Int) -> List<Int> fails NumberError {
   )
 
   proof only_what_was_asked_matters(
-    old @requests,
-    @requests,
+    first_asked(old @requests, @changes),
+    first_asked(@requests, @changes),
     old @cancellations,
+    @changes,
     @reserves,
     @capacity,
     @values.size,
@@ -535,6 +560,27 @@ pub fn Planner.cancel(edit self, number: Int) -> List<Int> fails NumberError {
 // `room_for` its class, and any room that it gives up is offered to the waiting list. Returns the
 // numbers that were accepted, in the list's order.
 pub fn Planner.change_amount(edit self, number: Int, amount: Int) -> List<Int> fails ChangeError {
+  spec found = (old @requests).get(number - old @first_number)
+
+  claim (fails :never_given) == not (1 <= number < @first_number + @requests.size)
+  claim (fails :period_closed) == (1 <= number < @first_number)
+  claim (fails :not_accepted) == (found is some(request) and not request.is_accepted)
+  claim if found is some(request) and request.is_accepted {
+    extra = amount - request.amount
+    (fails :negative_amount) == (amount < 0)
+      and succeeds == (amount >= 0 and (old self).has_room(request.class, extra))
+      and (fails :no_room(:full)) == (accepted_from(old @requests, 0) + extra > @capacity)
+  }
+
+  claim if fails { identical(self, old self) }
+
+  // Only that amount is changed, and then the list is gone through under the same reserves.
+  claim if succeeds {
+    changed = with_amount(old @requests, number - @first_number, amount)
+    @requests == offered(changed, @reserves, @capacity, @values.size)
+      and lists_those_accepted(result, changed, @requests, @first_number)
+  }
+
   // That request stays accepted, in its place and its class. Nobody else loses any room.
   claim if succeeds {
     @requests.size == (old @requests).size and every at, before in old @requests {
@@ -547,7 +593,18 @@ pub fn Planner.change_amount(edit self, number: Int, amount: Int) -> List<Int> f
     }
   }
 
-  claim if fails { identical(self, old self) }
+  claim @cancellations == old @cancellations
+    and if succeeds and found is some(request) {
+      @changes
+        == old @changes + [
+          Change {
+            position: number - @first_number,
+            after: @requests.size + @cancellations.size,
+            from: request.amount,
+            to: amount,
+          },
+        ]
+    }
 
   position = @position(number) catch e {
     fail if e is :period_closed { :period_closed } else { :never_given }
@@ -567,7 +624,7 @@ pub fn Planner.change_amount(edit self, number: Int, amount: Int) -> List<Int> f
 
   after = @requests.size + @cancellations.size
   @changes.push(Change { position, after, from: request.amount, to: amount })
-  offer_room(
+  accepted = offer_room(
     edit @requests,
     edit @allowances,
     edit @smallest,
@@ -575,6 +632,18 @@ pub fn Planner.change_amount(edit self, number: Int, amount: Int) -> List<Int> f
     proof_only(@reserves),
     proof_only(@capacity),
   )
+
+  prove @changes[..@changes.size - 1] == old @changes
+  proof only_what_was_asked_matters(
+    first_asked(old @requests, old @changes),
+    first_asked(@requests, @changes),
+    @cancellations,
+    old @changes,
+    @reserves,
+    @capacity,
+    @values.size,
+  )
+  accepted
 }
 
 fn Planner.position(self, number: Int) -> Int fails NumberError {
@@ -858,10 +927,6 @@ pub Planner is StandIn {
     var planner = Planner { ..fresh, is_trusted: try saved.is_trusted, recent, first_number }
     asked = try at_first_amounts(saved.requests, saved.changes)
     if not planner.redo(asked, saved.cancellations, saved.changes) { return none }
-    proof only_what_was_asked_matters(
-      planner.requests, whole.requests, whole.cancellations, planner.reserves, planner.capacity,
-      planner.values.size,
-    )
     if planner.requests != saved.requests or planner.changes != saved.changes { return none }
     planner
   }
@@ -869,8 +934,14 @@ pub Planner is StandIn {
 
 // Undoes the changes, latest first. Returns none if one is to a request that isn't there.
 fn at_first_amounts(requests: [Request], changes: [Change]) -> List<Request>? {
+  claim (result is none) == any change in changes { change.position >= requests.size }
+  claim if result is some(asked) { asked == first_asked(requests, changes) }
+
   var asked = copy requests
-  for change in reverse changes {
+  for at, change in reverse changes {
+    invariant asked.size == requests.size
+    invariant first_asked(asked, changes[..at]) == first_asked(requests, changes)
+
     request = try asked.get(change.position)
     asked[change.position] = Request { ..request, amount: change.from }
   }
@@ -886,28 +957,69 @@ fn Planner.redo(
   cancellations: [Cancellation],
   changes: [Change],
 ) -> Bool {
-  spec is_possible = could_be_made(requests, cancellations, old @capacity)
+  spec outcome =
+    decided(requests, cancellations, changes, old @reserves, old @capacity, (old @values).size)
+  spec is_possible = outcome is not none
+    and could_be_made(requests, cancellations, changes, old @capacity)
     and every request in requests { request.class < (old @values).size }
 
-  proved require @requests.is_empty() and @cancellations.is_empty()
+  proved require @requests.is_empty() and @cancellations.is_empty() and @changes.is_empty()
 
-  claim @stand_in()
-    == Saved { ..(old self).stand_in(), requests: @requests, cancellations: @cancellations }
+  claim @stand_in() == Saved {
+    ..(old self).stand_in(),
+    requests: @requests,
+    cancellations: @cancellations,
+    changes: @changes,
+  }
+
   claim if result { @cancellations == cancellations }
-  claim if is_possible { result and asks_the_same(@requests, requests) }
+  claim if is_possible { result and outcome == @requests and @changes == changes }
 
   for step in 0..requests.size + cancellations.size + changes.size {
-    invariant @stand_in()
-      == Saved { ..(old self).stand_in(), requests: @requests, cancellations: @cancellations }
-    invariant @requests.size + @cancellations.size == step
-    invariant @requests.size <= requests.size and @cancellations.is_prefix_of(cancellations)
+    invariant @stand_in() == Saved {
+      ..(old self).stand_in(),
+      requests: @requests,
+      cancellations: @cancellations,
+      changes: @changes,
+    }
+
+    invariant @requests.size + @cancellations.size + @changes.size == step
+    invariant @requests.size <= requests.size and @changes.size <= changes.size
+    invariant @cancellations.is_prefix_of(cancellations)
+    invariant if is_possible { @changes.is_prefix_of(changes) }
     invariant if is_possible {
-      asks_the_same(@requests, requests[..@requests.size])
-        and if cancellations.get(@cancellations.size) is some(next) { next.after >= @requests.size }
+      came_first(@requests.size, @cancellations.size, @changes.size, cancellations, changes)
+    }
+
+    invariant if is_possible {
+      decided(
+        requests[..@requests.size],
+        @cancellations,
+        @changes,
+        @reserves,
+        @capacity,
+        @values.size,
+      ) == @requests
     }
 
     made = @requests.size + @cancellations.size
     if changes.get(@changes.size) is some(change) and change.after == made {
+      proof earlier_calls_could_be_made(
+        requests,
+        cancellations,
+        changes,
+        @requests.size,
+        @cancellations.size,
+        @changes.size + 1,
+        @reserves,
+        @capacity,
+        @values.size,
+      )
+      prove if is_possible {
+        changes[..@changes.size + 1][..@changes.size] == @changes
+          and cancellations[..@cancellations.size] == @cancellations
+      }
+
       _ = @change_amount(@first_number + change.position, change.to) catch _ { return false }
     } else if cancellations.get(@cancellations.size) is some(next)
         and next.after == @requests.size {
@@ -978,35 +1090,115 @@ spec fn leaves_room(
   }
 }
 
-// How these requests would stand if they and the cancellations were made one by one, under these
-// reserves. It doesn't read how they stand now.
+// How these requests would stand if they, the cancellations and the changes were made one by one,
+// under these reserves, or none if a change would fail. It doesn't read how they stand now.
 spec fn decided(
   requests: [Request],
   cancellations: [Cancellation],
+  changes: [Change],
   reserves: [Int],
   capacity: Int,
   classes: Int,
-) -> [Request] {
-  decreases requests.size + cancellations.size
+) -> [Request]? {
+  decreases requests.size + cancellations.size + changes.size
+
+  if changes.last() is some(change) and change.after >= requests.size + cancellations.size {
+    before =
+      try decided(requests, cancellations, changes[..changes.size - 1], reserves, capacity, classes)
+    if not could_change(before, change, reserves, capacity) { return none }
+    return offered(with_amount(before, change.position, change.to), reserves, capacity, classes)
+  }
 
   if cancellations.last() is some(latest) and latest.after >= requests.size {
-    before = decided(requests, cancellations[..cancellations.size - 1], reserves, capacity, classes)
+    before = try decided(
+      requests,
+      cancellations[..cancellations.size - 1],
+      changes,
+      reserves,
+      capacity,
+      classes,
+    )
     return offered(with_cancelled(before, latest.position), reserves, capacity, classes)
   }
 
-  last = requests.last() else return []
-  earlier = decided(requests[..requests.size - 1], cancellations, reserves, capacity, classes)
+  last = requests.last() else return requests
+  earlier =
+    try decided(requests[..requests.size - 1], cancellations, changes, reserves, capacity, classes)
   is_accepted = leaves_room(earlier, reserves, capacity, last.class, last.amount)
   earlier
     + [Request { class: last.class, amount: last.amount, is_accepted, may_wait: last.may_wait }]
 }
 
-// Whether nothing too large may wait, and the cancellations are in order and have no repeats.
-spec fn could_be_made(requests: [Request], cancellations: [Cancellation], capacity: Int) -> Bool {
+spec fn could_change(requests: [Request], change: Change, reserves: [Int], capacity: Int) -> Bool {
+  requests.get(change.position) is some(request)
+    and request.is_accepted
+    and request.amount == change.from
+    and leaves_room(requests, reserves, capacity, request.class, change.to - change.from)
+}
+
+pub spec fn with_amount(requests: [Request], position: Int, amount: Int) -> [Request] {
+  request = requests.get(position) else return requests
+  if amount < 0 { return requests }
+  requests.with_item_at(position, Request { ..request, amount })
+}
+
+// The requests at the amounts that they had before these changes.
+spec fn first_asked(requests: [Request], changes: [Change]) -> [Request] {
+  claim result.size == requests.size and every at, request in requests {
+    result[at].class == request.class
+      and result[at].may_wait == request.may_wait
+      and result[at].amount == first_amount(changes, at, request.amount)
+  }
+
+  latest = changes.last() else return requests
+  first_asked(with_amount(requests, latest.position, latest.from), changes[..changes.size - 1])
+}
+
+spec fn first_amount(changes: [Change], position: Int, amount: Int) -> Int {
+  claim result == amount or any change in changes { change.position == position }
+
+  latest = changes.last() else return amount
+  before = if latest.position == position { latest.from } else { amount }
+  first_amount(changes[..changes.size - 1], position, before)
+}
+
+// Whether nothing too large may wait, the cancellations are in order and have no repeats, and the
+// changes are in order and are to these requests.
+spec fn could_be_made(
+  requests: [Request],
+  cancellations: [Cancellation],
+  changes: [Change],
+  capacity: Int,
+) -> Bool {
   (every request in requests { not request.may_wait or request.amount <= capacity })
-    and every i, later in cancellations {
+    and (every i, later in cancellations {
       later.after <= requests.size and every j in 0..i {
         cancellations[j].after <= later.after and cancellations[j].position != later.position
+      }
+    })
+    and every i, later in changes {
+      later.position < requests.size
+        and 0 <= later.after <= requests.size + cancellations.size
+        and every j in 0..i { changes[j].after <= later.after }
+    }
+}
+
+// Whether this many requests, cancellations and changes all came before the rest.
+spec fn came_first(
+  asked: Int,
+  cancelled: Int,
+  changed: Int,
+  cancellations: [Cancellation],
+  changes: [Change],
+) -> Bool {
+  (every i, cancellation in cancellations {
+    if i < cancelled { cancellation.after <= asked } else { cancellation.after >= asked }
+  })
+    and every i, change in changes {
+      if i < changed {
+        change.after <= asked + cancelled
+      } else {
+        change.after >= asked + cancelled
       }
     }
 }

@@ -52,22 +52,34 @@ proof fn only_what_was_asked_matters(
   a: [Request],
   b: [Request],
   cancellations: [Cancellation],
+  changes: [Change],
   reserves: [Int],
   capacity: Int,
   classes: Int,
 ) {
   claim if asks_the_same(a, b) {
-    decided(a, cancellations, reserves, capacity, classes)
-      == decided(b, cancellations, reserves, capacity, classes)
+    decided(a, cancellations, changes, reserves, capacity, classes)
+      == decided(b, cancellations, changes, reserves, capacity, classes)
   }
 
-  decreases a.size + cancellations.size
+  decreases a.size + cancellations.size + changes.size
 
-  if cancellations.last() is some(latest) and latest.after >= a.size {
+  if changes.last() is some(change) and change.after >= a.size + cancellations.size {
+    only_what_was_asked_matters(
+      a,
+      b,
+      cancellations,
+      changes[..changes.size - 1],
+      reserves,
+      capacity,
+      classes,
+    )
+  } else if cancellations.last() is some(latest) and latest.after >= a.size {
     only_what_was_asked_matters(
       a,
       b,
       cancellations[..cancellations.size - 1],
+      changes,
       reserves,
       capacity,
       classes,
@@ -77,6 +89,80 @@ proof fn only_what_was_asked_matters(
       a[..a.size - 1],
       b[..b.size - 1],
       cancellations,
+      changes,
+      reserves,
+      capacity,
+      classes,
+    )
+  }
+}
+
+// If no change in a whole period would fail, then none in the first part of it would.
+proof fn earlier_calls_could_be_made(
+  requests: [Request],
+  cancellations: [Cancellation],
+  changes: [Change],
+  asked: Int,
+  cancelled: Int,
+  changed: Int,
+  reserves: [Int],
+  capacity: Int,
+  classes: Int,
+) {
+  require 0 <= asked <= requests.size
+    and 0 <= cancelled <= cancellations.size
+    and 0 <= changed <= changes.size
+
+  claim if came_first(asked, cancelled, changed, cancellations, changes)
+      and decided(requests, cancellations, changes, reserves, capacity, classes) is not none {
+    decided(
+      requests[..asked],
+      cancellations[..cancelled],
+      changes[..changed],
+      reserves,
+      capacity,
+      classes,
+    ) is not none
+  }
+
+  decreases requests.size + cancellations.size + changes.size
+
+  if changes.last() is some(change) and change.after >= requests.size + cancellations.size {
+    if changed < changes.size {
+      earlier_calls_could_be_made(
+        requests,
+        cancellations,
+        changes[..changes.size - 1],
+        asked,
+        cancelled,
+        changed,
+        reserves,
+        capacity,
+        classes,
+      )
+    }
+  } else if cancellations.last() is some(latest) and latest.after >= requests.size {
+    if cancelled < cancellations.size {
+      earlier_calls_could_be_made(
+        requests,
+        cancellations[..cancellations.size - 1],
+        changes,
+        asked,
+        cancelled,
+        changed,
+        reserves,
+        capacity,
+        classes,
+      )
+    }
+  } else if asked < requests.size {
+    earlier_calls_could_be_made(
+      requests[..requests.size - 1],
+      cancellations,
+      changes,
+      asked,
+      cancelled,
+      changed,
       reserves,
       capacity,
       classes,
