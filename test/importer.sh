@@ -24,8 +24,16 @@ fn main() {
   Console.print("{planner.room_for(1)} {planner.decide(1, 5)} {planner.request(1, 5)}")
   booking = planner.book(0, 6, may_wait: true)
   Console.print("{booking} {planner.waiting_list()} {planner.cancel(1)} {planner.status(2)}")
+  Console.print("{planner.change_amount(2, 7)}")
 
-  // A program that neither cancels nor waits has no new case to match.
+  // A program that changes no amounts has no new case to match.
+  _ = planner.status(1) catch e {
+    match e {
+      :never_given | :period_closed | :already_cancelled => return
+    }
+  }
+
+  // Nor has one that neither cancels nor waits.
   decision = planner.request(1, 1) catch e {
     match e {
       :unknown_class | :negative_amount => return
