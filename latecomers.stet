@@ -939,7 +939,6 @@ fn at_first_amounts(requests: [Request], changes: [Change]) -> List<Request>? {
 
   var asked = copy requests
   for at, change in reverse changes {
-    invariant asked.size == requests.size
     invariant first_asked(asked, changes[..at]) == first_asked(requests, changes)
 
     request = try asked.get(change.position)
@@ -976,13 +975,6 @@ fn Planner.redo(
   claim if is_possible { result and outcome == @requests and @changes == changes }
 
   for step in 0..requests.size + cancellations.size + changes.size {
-    invariant @stand_in() == Saved {
-      ..(old self).stand_in(),
-      requests: @requests,
-      cancellations: @cancellations,
-      changes: @changes,
-    }
-
     invariant @requests.size + @cancellations.size + @changes.size == step
     invariant @requests.size <= requests.size and @changes.size <= changes.size
     invariant @cancellations.is_prefix_of(cancellations)
@@ -1015,10 +1007,6 @@ fn Planner.redo(
         @capacity,
         @values.size,
       )
-      prove if is_possible {
-        changes[..@changes.size + 1][..@changes.size] == @changes
-          and cancellations[..@cancellations.size] == @cancellations
-      }
 
       _ = @change_amount(@first_number + change.position, change.to) catch _ { return false }
     } else if cancellations.get(@cancellations.size) is some(next)

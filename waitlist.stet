@@ -60,7 +60,11 @@ fn offer_room(
   for class in 0..allowances.size {
     invariant is_indexed(smallest, requests)
     invariant requests == offered(old requests, reserves, capacity, class)
+
+    // Those accepted so far are listed in order.
     invariant lists_those_accepted(accepted, old requests, requests, first_number)
+
+    // They're all from better classes, so this class's can follow them.
     invariant every number in accepted { requests[number - first_number].class < class }
 
     spec before = requests
