@@ -42,6 +42,7 @@ season. Run it with `stet run demo/main.stet`.
 | `request(class, amount)` | Accepts the whole amount or declines it. Class 0 is the most valuable. |
 | `book(class, amount, may_wait)` | Makes a request too, and returns its `number` and `answer`. `may_wait` is false if it's left out. |
 | `cancel(number)` | Cancels a request of the open period. Returns the waiting numbers that were then accepted. |
+| `change_amount(number, amount)` | Changes the amount of an accepted request of the open period. Returns the waiting numbers that were then accepted. |
 | `status(number)` | Says whether a request of the open period is accepted, waiting, declined or cancelled. |
 | `waiting_list()` | Returns the numbers that wait, in the list's order. |
 | `decide(class, amount)` | Says what `request` would answer, and records nothing. |
@@ -103,6 +104,47 @@ With 150,000 requests, a third of them waiting, 10,000 cancellations took 0.02 s
 million requests, 100,000 took 0.5 s. Loading makes the open period's requests and cancellations
 again, so it takes at least as long as they did.
 
+## Changing an amount
+```stet
+import local/latecomers { Planner }
+
+fn main() {
+  var planner = Planner(10, [90, 20])
+  job = planner.book(1, 8)
+  _ = planner.book(1, 4, may_wait: true)
+  for hours in [5, 6, 7] {
+    accepted = planner.change_amount(job.number, hours) catch e {
+      Console.print("number {job.number} can't have {hours}: {e}")
+      continue
+    }
+
+    Console.print("number {job.number} now has {hours}, which accepts {accepted}")
+  }
+
+  Console.print("earned {planner.close_period().earned}")
+}
+```
+```text
+number 1 now has 5, which accepts [2]
+number 1 now has 6, which accepts []
+number 1 can't have 7: there's no room for the larger amount
+earned 200
+```
+- **The request keeps its number and its class,** and stays accepted. It can be changed any number
+  of times, even to 0 or to what it has, and can still be cancelled. A change uses no number.
+- **A raise** needs room for the extra, so it can be by at most `room_for` the request's class.
+- **Room that's given up** is offered to the waiting list at once, as after a cancellation. So it
+  may not be there to take back.
+- **It counts once,** where it first came and at its latest amount, in earnings, hindsight and
+  demand. Reserves move exactly as if it had asked for that amount from the start.
+
+A change that fails leaves the planner as it was, so a refused raise neither waits nor counts as
+demand. The `ChangeError` is `:never_given`, `:period_closed`, `:not_accepted` (the request is
+waiting, declined or cancelled), `:negative_amount`, `:no_room(:full)` or `:no_room(:reserved)`.
+
+With a million requests, 100,000 changes took 0.3 s. Each change is kept until the close, and is
+saved, and made again on loading.
+
 ## How it learns
 `reserves[i]` is held for classes 0 to `i` together, so the classes below them may take at most
 `capacity - reserves[i]` between them. The planner remembers the last 100 periods. At each close it
@@ -155,7 +197,7 @@ a close of 300 requests took 0.1 s with 10 classes, and 0.5 s with 30.
 - A request is declined, or made to wait, only if it would do one of those.
 - If a request would be accepted, the same request from a more valuable class would be too.
 - The capacity, the values and the options stay as they were given. A request adds to the period's
-  record. Neither it nor a cancellation changes the reserves or the rest of what was learned.
+  record. No request, cancellation or change moves the reserves or the rest of what was learned.
 
 **Cancelling and waiting**
 - Numbers count on from 1, across periods, until they near the largest Int (see
@@ -168,6 +210,16 @@ a close of 300 requests took 0.1 s with 10 classes, and 0.5 s with 30.
   in what the close leaves unused.
 - An accepted request stays accepted unless it's cancelled. A cancelled or declined one is never
   accepted later.
+
+**Changing an amount**
+- A change is made just if the request is of the open period and stands accepted, the amount isn't
+  negative, and any extra fits without taking what's held for better classes.
+- The request keeps its number, its class and its place, stays accepted and has the new amount. No
+  number is used, and no other request's amount changes.
+- A change accepts just those that going through the list in order would, and reports them in that
+  order. Every other request stands as it did.
+- `earned`, `lost` and the demand that limits a reserve's move count the request once, at its latest
+  amount.
 
 **Reserves**
 - They're whole numbers from 0 to the capacity, and stay nested in class order.
@@ -187,10 +239,11 @@ a close of 300 requests took 0.1 s with 10 classes, and 0.5 s with 30.
   (the capacity + 1). Far fewer steps are usually enough.
 
 **Saving and running**
-- A setup, a request or a number is refused only if it's bad, and the error names something that's
-  wrong with it. A call that fails changes nothing.
-- A planner that's saved as JSON is loaded as the same planner, with its numbers, its list and its
-  cancellations. Any planner that loads keeps the rules above, even if its file was edited.
+- A setup, a request, a number or a change is refused only if it's bad, and the error names
+  something that's wrong with it. A call that fails changes nothing.
+- A planner that's saved as JSON is loaded as the same planner, with its numbers, its list, its
+  cancellations and its changes. Any planner that loads keeps the rules above, even if its file was
+  edited.
 - It remembers at most twice `steadiness` periods, and never more than 500.
 - No call panics or loops forever, with numbers of any size, so a program that says `must not panic`
   can use it. The proofs don't cover running out of memory, or how long a call takes.
@@ -199,8 +252,9 @@ a close of 300 requests took 0.1 s with 10 classes, and 0.5 s with 30.
 - That reserves do move, up and down, by the rule above. It's compared with a slow model, in full
   for two classes and in part for three. Worked cases check that each of six reserves rises, and is
   rounded down to whole requests.
-- That reserves move exactly as if cancelled requests had never been made and nobody had waited.
-  They're compared with those of a second planner, which hears of neither.
+- That reserves move exactly as if cancelled requests had never been made, nobody had waited, and
+  changed requests had asked for their latest amounts from the start. They're compared with those
+  of a second planner, which is told just that.
 - That a replay earns what a planner would have, or close to it for a shortened period.
 - That a regular load that pays for its room isn't declined, and that a lower `steadiness` follows
   change sooner and a higher one wanders less.
@@ -211,7 +265,7 @@ a close of 300 requests took 0.1 s with 10 classes, and 0.5 s with 30.
 - That the search stops after `hindsight_steps`, and that it needs few steps in some common cases.
   No proof says how narrow a range is, or that more steps never widen it.
 - The defaults in `Options`, and the text that a loss is shown as.
-- That files in today's saved form and the two before it still load.
+- That files in today's saved form and the three before it still load.
 - That a remembered period is short, and that a period of a million requests takes at most 2 s.
   So does one with 50,000 waiting and 10,000 cancellations.
 
