@@ -194,57 +194,66 @@ a close of 300 requests took 0.1 s with 10 classes, and 0.5 s with 30.
 **Decisions**
 - The requests that stand accepted never exceed the capacity. Until the close, they never take
   what's held for better classes.
-- A request is declined, or made to wait, only if it would do one of those.
+- A request is declined, or made to wait, only if it doesn't fit or would take such room.
 - If a request would be accepted, the same request from a more valuable class would be too.
-- The capacity, the values and the options stay as they were given. A request adds to the period's
-  record. No request, cancellation or change moves the reserves or the rest of what was learned.
+- Each request is added to the open period's `requests`, even if it's declined.
+- The capacity, the values and the options stay as they were given. Only a close changes the
+  reserves, or the rest of what was learned.
 
 **Cancelling and waiting**
 - Numbers count on from 1, across periods, until they near the largest Int (see
   [NOTES.md](NOTES.md)).
-- A request waits just if it may, would be declined, and is no larger than the capacity.
+- A request waits exactly when it may wait, would be declined, and is no larger than the capacity.
 - `waiting_list()` has all that wait, in the order above, and `status` says how a request stands.
-- A cancellation cancels only that request. It and the close accept just those that going through
-  the list in order would, and report them in that order. The close reports the rest as lapsed.
+- A cancellation cancels only that request.
+- A cancellation, a change and the close each go through the list in order, accept each request that
+  there's then room for, and report those in that order. The close reports the rest as lapsed.
 - Nobody is left waiting whom the planner would accept as a new request, and nobody lapses who fits
   in what the close leaves unused.
 - An accepted request stays accepted unless it's cancelled. A cancelled or declined one is never
   accepted later.
 
 **Changing an amount**
-- A change is made just if the request is of the open period and stands accepted, the amount isn't
-  negative, and any extra fits without taking what's held for better classes.
+- A change is made exactly when the request is of the open period and stands accepted, the amount
+  isn't negative, and any extra fits without taking what's held for better classes.
 - The request keeps its number, its class and its place, stays accepted and has the new amount. No
-  number is used, and no other request's amount changes.
-- A change accepts just those that going through the list in order would, and reports them in that
-  order. Every other request stands as it did.
+  number is used.
+- No other request changes, except that waiting ones may be accepted.
 - `earned`, `lost` and the demand that limits a reserve's move count the request once, at its latest
   amount.
 
 **Reserves**
 - They're whole numbers from 0 to the capacity, and stay nested in class order.
-- They change only when a period closes, and never move away from the demand above or past it.
-  That demand leaves out cancelled requests.
-- One between two classes of the same value rises only as far as the reserve before it pushes it.
-- They move only if the planner's own count says that it pays. That count is only tested.
-- The first reserve is only ever moved to 0, or to a level that would hold a remembered request from
-  class 0. So if those are all for 800, it's never moved to 796.
+- A reserve never moves away from the demand above it, or past it. That demand is what the classes
+  that it's held for asked for in the period, leaving out requests that were cancelled or are larger
+  than the capacity.
+- A reserve between two classes of the same value rises only to keep up with the reserve before it.
+- The search for new reserves picks a move only if its own estimate says that the move pays.
+- The first reserve is only ever moved to 0, or to a level that would hold the smallest remembered
+  request from class 0. So if those are all for 800, it's never moved to 796. If one is for 5, this
+  doesn't protect the others.
+
+No proof says that reserves ever move, or that a move really pays. It's only tested that a period is
+remembered faithfully, that the estimate is right, and that a close uses the search's answer. The
+estimate can be far out when a class makes many requests in a period, as [REVIEWS.md](REVIEWS.md)
+shows.
 
 **Reports**
 - `earned` is the value of the requests that stand accepted after the close.
 - `lost` is what the best choice of whole requests would have earned, less `earned`, in a period of
   any length. That choice leaves out cancelled requests. If it's a range, the true loss is inside
   it, and `lost.at_most()` is its top. It's never negative.
-- It's one number whenever `hindsight_steps` is at least the number of requests times
+- `lost` is one number whenever `hindsight_steps` is at least the number of requests times
   (the capacity + 1). Far fewer steps are usually enough.
 
 **Saving and running**
-- A setup, a request, a number or a change is refused only if it's bad, and the error names
-  something that's wrong with it. A call that fails changes nothing.
+- A call fails only if something is wrong with it, and its error says what. A call that fails
+  changes nothing.
 - A planner that's saved as JSON is loaded as the same planner, with its numbers, its list, its
-  cancellations and its changes. Any planner that loads keeps the rules above, even if its file was
-  edited.
-- It remembers at most twice `steadiness` periods, and never more than 500.
+  cancellations and its changes.
+- Any planner that loads keeps the rules above from then on, even if its file was edited. But not
+  every edit is noticed: a file that has lost its `first_number` gives out old numbers again.
+- A planner remembers at most twice `steadiness` periods, and never more than 500.
 - No call panics or loops forever, with numbers of any size, so a program that says `must not panic`
   can use it. The proofs don't cover running out of memory, or how long a call takes.
 
@@ -255,7 +264,8 @@ a close of 300 requests took 0.1 s with 10 classes, and 0.5 s with 30.
 - That reserves move exactly as if cancelled requests had never been made, nobody had waited, and
   changed requests had asked for their latest amounts from the start. They're compared with those
   of a second planner, which is told just that.
-- That a replay earns what a planner would have, or close to it for a shortened period.
+- That a replay earns what a planner would have in a short period, and close to it in some periods
+  of many small requests.
 - That a regular load that pays for its room isn't declined, and that a lower `steadiness` follows
   change sooner and a higher one wanders less.
 - That the reserves settle at good levels. In three simulations, with three classes and a uniformly
