@@ -66,3 +66,82 @@ values are 90 and 20, unless they're given.
   classes of equal value, between which nothing is held. One earned less than holding nothing (92%).
 - Speed. A close of a million different amounts took 0.2 s. With the memory full, one took under 2 s
   with 100 classes and 1,000 requests, and with 30 classes and 100,000 (which saves as 49 MB).
+
+## 2027-01-09, second review, of fa43392
+The code is as it was above, so that bug is still open. Two more were found, both in the learning,
+and neither needs more than four requests in a period. Each planner is new, with the default
+options, unless others are given. Requests come in the order written, and nothing is cancelled,
+changed or willing to wait.
+
+### Bug 1: with three classes, reserves outlive their demand, and it can earn nothing for good
+The capacity is 10, and the values are 90, 50 and 20. In period 1, class 2 asks for 4, class 1 for
+5 and class 0 for 5, and the close sets reserves of [5, 10]. In every later period, the only request
+is class 2's, for 7.
+- Right: the reserves fall to at most [3, 3], and it earns 140 a period. SPEC.md has each reserve
+  move by whether the demand above it reached it, and no demand above either ever comes again. From
+  period 101, it doesn't even remember any.
+- Seen: all 2,000 requests are declined as `reserved`, with the whole capacity unused. Period 2,001
+  still reports [5, 10], 0 earned and 140 lost.
+
+With five such periods first, it's the same at a `steadiness` of 1, 5, 50 or 250. If class 2 then
+asks for 5 in place of 7, it's accepted from period 16. Starting reserves of [5, 8] get stuck too,
+against a daily request for 8.
+
+**Ordinary freight runs into it.** The capacity is 24,000, with the same values. In every period,
+class 2 offers 1 to 3 full loads of 20,000 to 24,000. For the first 60, class 1 then makes 2 to 6
+requests and class 0 makes 1 to 4, each for 1,000 to 5,000. All are drawn evenly. In 36 of 100 runs,
+the truck went empty in every one of the 1,000 periods after that season, and lost about 450,000 in
+each. One was left at [5946, 15612].
+
+**It can also fail to hold room for a class that's crowded out in every period.** The capacity is
+10, with the same values. For five periods, class 2 asks for 7 and class 0 for 4, which gives
+[4, 4]. From then on, class 2 asks for 3 and class 1 for 9.
+- Right: [0, 9] and 450 a period, which a new planner learns at its first close.
+- Seen: period 2,005 still reports [4, 4], 60 earned and 390 lost.
+
+README.md says in what order reserves are tried, but warns of none of this. Its worst cases are
+about demand that's hard to foresee, and here every period is like the last.
+
+### Bug 2: two small requests in a row can make it keep the wrong reserve for good
+The capacity is 1,000, and there are two classes. NOTES.md says that small requests are evened out
+and replayed cheapest first. But README.md warns only of "a replay of many requests", and says that
+in a short period a replay earns what a planner would have. These periods are short.
+
+**It holds room that's just too little for the load.** The values are 90 and 20. In every period,
+class 1 asks for 185, 15 and 1. Class 0 then asks for 800 in period 1, and for 805 in all the rest.
+- Right: a reserve of [805] from the second close, and 76,170 a period, as a new planner gets. If
+  the request for 1 is left out from period 2 on, it does move to [805]. That request is declined,
+  so it shouldn't matter.
+- Seen: the load is declined 2,000 times running. Period 2,001 still reports [800], 4,000 earned
+  and 72,170 lost.
+
+**It never holds room that pays in every period.** The values are 9,000 and 20. In every period,
+class 1 asks for 985, 15 and 1, and class 0 for 5.
+- Right: [5] and 64,720. Without the request for 1, it learns [5] at the first close.
+- Seen: period 300 still reports [0], 20,000 earned and 44,720 lost.
+
+**It holds room that has never paid,** against rule 10 in NOTES.md. The values are 9,000 and 20. In
+odd periods, class 1 asks for 990, class 0 for 10 and class 1 for 10. In even ones, class 1 asks for
+1,000.
+- Right: [0], which loses nothing in either kind of period.
+- Seen: the first close reports 0 lost, and still moves to [10]. The load of 1,000 is then declined
+  as `reserved` in every even period, up to period 300, which loses 20,000 each time.
+
+### For the owner to decide
+1. **Is a close of several seconds all right with very many classes?** With 100 classes and 10,000
+   requests for 1 to 4, the 12th close took 1.3 s and the 36th 4.2 s. It grows until the memory is
+   full, at 100 periods. README.md's times stop at 30 classes.
+2. **Each change costs more as the period and the classes grow, even if nobody waits.** Changing
+   each of a million requests once took 2 s with 3 classes and 15 s with 26. Saving and loading
+   that period took as long again.
+
+### What was tried
+- 8,000 changes from one repeating pattern to another, with 3 or 4 classes, against the best
+  reserves that rule 6 allows. 101 were stuck below that after 250 periods, and 32 of those earned
+  nothing. None of 4,000 patterns that never changed was stuck.
+- 200 changes of season with two classes and drawn loads. Over the last 200 periods, it earned 99%
+  of what the best fixed reserve did on average, and 81% at worst.
+- Hindsight with up to 500,000 patterned amounts, and capacities that can't quite be filled. No
+  close took much over 0.1 s, and no range was wider than 0.002% of the best value.
+- Copies of a planner that then go different ways, several planners saved inside one record, a file
+  with a field given twice, and demo/main.stet. Nothing went wrong.
