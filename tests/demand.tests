@@ -1,5 +1,5 @@
 // Helpers for tests that run a planner through many periods.
-import latecomers { Options, Planner }
+import latecomers { Options, Planner, Report }
 import random
 
 // A period's requests, each as its class and its amount.
@@ -20,9 +20,13 @@ pub fn one_if(comes: Bool) -> Int {
   if comes { 1 } else { 0 }
 }
 
-pub fn run_period(edit planner: Planner, period: Period) -> Int {
+pub fn report_of(edit planner: Planner, period: Period) -> Report {
   for (class, amount) in period { _ = planner.request(class, amount) }
-  planner.close_period().earned
+  planner.close_period()
+}
+
+pub fn run_period(edit planner: Planner, period: Period) -> Int {
+  report_of(edit planner, period).earned
 }
 
 // The mean that a new planner earns after the warm-up.

@@ -1,0 +1,53 @@
+// Worked cases in which the right reserve depends on each request's amount and place.
+import json
+import latecomers { Planner }
+import ./demand { asks, one_if, report_of }
+
+test "the reserve follows a load that grows a little, past a few small requests" {
+  var planner = Planner(1000, [90, 20])
+  for period in 1..=300 {
+    load = if period == 1 { 800 } else { 805 }
+    report = report_of(edit planner, [(1, 185), (1, 15), (1, 1), (0, load)])
+    expect report.reserves == [load]
+    if period >= 3 { expect report.earned == 76_170 }
+  }
+}
+
+test "room is held for a small request that other small ones crowd out" {
+  var planner = Planner(1000, [9000, 20])
+  for period in 1..=300 {
+    report = report_of(edit planner, [(1, 985), (1, 15), (1, 1), (0, 5)])
+    expect report.reserves == [5]
+    if period >= 2 { expect report.earned == 64_720 }
+  }
+}
+
+test "no room is held for a small request that comes in time" {
+  var planner = Planner(1000, [9000, 20])
+  for _ in 0..150 {
+    odd = report_of(edit planner, [(1, 990), (0, 10), (1, 10)])
+    even = report_of(edit planner, [(1, 1000)])
+    for report in [odd, even] { expect report.reserves == [0] and report.lost == :exactly(0) }
+  }
+}
+
+test "room is held against a request that comes after many from its class" {
+  requests = asks(1, each(9, 10, 5000), 6) + [(1, 4), (0, 4)]
+  is_reloaded = each(false, true)
+  var planner = Planner(10, [90, 20])
+  for period in 1..=120 {
+    report = report_of(edit planner, requests)
+    expect report.reserves == [4]
+    if period >= 2 { expect report.earned == 480 }
+    if is_reloaded { planner = json.decode<Planner>(json.encode(planner)) }
+  }
+}
+
+test "a request that comes after many from its class counts against holding room" {
+  var planner = Planner(1000, [90, 20])
+  for period in 1..=720 {
+    load = asks(0, one_if(period % 6 == 0), 1000)
+    report = report_of(edit planner, asks(1, 50, 600) + [(1, 400)] + load)
+    expect report.reserves == [0] and report.earned == 20_000
+  }
+}
