@@ -662,6 +662,7 @@ pub fn Planner.close_period(edit self) -> Report {
 
   claim @capacity == old @capacity and @values == old @values and @requests.is_empty()
   claim @recent.size == min((old @recent).size + 1, min(2 * @steadiness, 500))
+  claim @remembers(old @recent, old @requests)
   claim @first_number == if next_number <= max_first_number { next_number } else { 1 }
   claim result.reserves == @reserves
   claim result.earned == ended.sum(request => {
@@ -761,6 +762,7 @@ fn loss(requests: [Request], values: [Int], capacity: Int, earned: Int, steps: I
 fn Planner.remember_period(edit self) {
   claim identical(self, Planner { ..old self, recent: @recent })
   claim @recent.size == min((old @recent).size + 1, nudge.span(@steadiness))
+  claim @remembers(old @recent, @requests)
 
   asks = usable_requests(@requests, @capacity)
     .map(request => Ask { class: request.class, amount: request.amount })
@@ -1027,6 +1029,26 @@ pub proof fn saving_loses_nothing(planner: Planner) {
     and identical(loaded, planner)
 }
 
+// If a period is remembered as it came, then what any reserves are judged to earn in it is what a
+// planner with those reserves earns from its requests.
+pub proof fn a_replay_earns_what_a_planner_does(planner: Planner, period: List<Run>) {
+  require planner.cancellations.is_empty() and planner.changes.is_empty()
+  require every run in period { run.class < planner.values.size }
+  require replay.spelled_out(period) == asks_in(planner.requests, planner.capacity)
+
+  claim if replay.earned(
+    period, planner.capacity, planner.reserves, planner.values,
+  ) returns judged {
+    judged == planner.requests.sum(request => {
+      if request.is_accepted { request.amount * planner.values[request.class] } else { 0 }
+    })
+  }
+
+  a_replay_decides_as_a_planner_does(
+    planner.requests, planner.reserves, planner.capacity, planner.values,
+  )
+}
+
 // If a request would be accepted, the same request from a more valuable class would be too.
 pub proof fn better_class_is_accepted_too(planner: Planner, class: Int, better: Int, amount: Int) {
   require 0 <= class < planner.values.size and 0 <= better < planner.values.size and amount >= 0
@@ -1217,6 +1239,22 @@ pub spec fn best_choice(requests: [Request], values: [Int], room: Int) -> Int {
   if last.is_cancelled or last.amount > room { return without }
   value = last.amount * (values.get(last.class) else 0)
   max(without, best_choice(others, values, room - last.amount) + value)
+}
+
+// Whether the memory ends with these requests, just as they came unless they're over the limit, and
+// before that has the latest of the earlier periods.
+pub spec fn Planner.remembers(self, earlier: [List<Run>], requests: [Request]) -> Bool {
+  latest = @recent.last() else return false
+  asks = asks_in(requests, @capacity)
+  earlier.ends_with(@recent[..@recent.size - 1])
+    and if replay.run_count(asks) <= 1000 { replay.spelled_out(latest) == asks }
+}
+
+// The requests that some reserve could have made a difference to, in order.
+spec fn asks_in(requests: [Request], capacity: Int) -> [Ask] {
+  requests
+    .filter(request => request.counts_in(capacity) and request.amount >= 1)
+    .map(request => Ask { class: request.class, amount: request.amount })
 }
 
 pub spec fn Loss.includes(self, loss: Int) -> Bool {

@@ -1,5 +1,7 @@
 // Keeps a short record of a period's requests, to replay with other reserves.
 
+part proofs/runs
+
 // An importer's `must not panic` is refused if a `proved require` calls `Int.max_value()`.
 const max_int = Int.max_value()
 
@@ -18,9 +20,10 @@ const grains_per_capacity = 50
 // Large requests keep their sizes and their order. The small ones between them are taken a grain at
 // a time, and evened out.
 pub fn record(asks: [Ask], capacity: Int, classes: Size) -> Period {
-  proved require every ask in asks { ask.class < classes }
+  proved require every ask in asks { ask.class < classes and ask.amount <= capacity }
 
   claim every run in result { run.class < classes }
+  claim if run_count(asks) <= 1000 { spelled_out(result) == asks }
 
   grain = max(capacity / grains_per_capacity, 1)
   var period = Period(), tallies = List.filled(classes, Tally {}), left = grain
@@ -100,13 +103,31 @@ pub fn earned(period: Period, capacity: Int, reserves: [Int], values: [Int]) -> 
   spec top = values.max() else 0
 
   claim 0 <= result <= capacity * top
+  claim result == value_of(accepted(spelled_out(period), capacity, reserves), values)
 
   var allowances = full_allowances(capacity, reserves), total = 0
-  for run in period {
+  for at, run in period {
+    spec before = accepted(spelled_out(period[..at]), capacity, reserves)
+
+    invariant total == value_of(before, values)
+    invariant every class, left in allowances {
+      left == allowance_after(before, class, capacity, reserves)
+    }
+
     invariant allowances.size == values.size and allowances.all(left => 0 <= left <= capacity)
     invariant 0 <= total <= (capacity - allowances[0]) * top
 
+    proof a_run_is_accepted_until_it_fills_its_room(
+      spelled_out(period[..at]),
+      run,
+      run.count,
+      allowances[..run.class + 1].min() else 0,
+      capacity,
+      reserves,
+      values,
+    )
     sold = sell(edit allowances, run)
+    prove sold * values[run.class] <= sold * top <= capacity * top
     total += sold * values[run.class]
   }
 
@@ -159,4 +180,44 @@ fn sell(edit allowances: List<Int>, run: Run) -> Int {
 // Whether class 0 made a request that this much room would hold.
 pub spec fn has_fitting_top_request(period: [Run], room: Int) -> Bool {
   any run in period { run.class == 0 and run.amount <= room }
+}
+
+// The requests that a record stands for, one by one.
+pub spec fn spelled_out(period: [Run]) -> [Ask] {
+  last = period.last() else return []
+  followed_by(spelled_out(period[..period.size - 1]), last.ask(), last.count)
+}
+
+spec fn followed_by(earlier: [Ask], ask: Ask, count: Int) -> [Ask] {
+  if count <= 0 { earlier } else { followed_by(earlier, ask, count - 1) + [ask] }
+}
+
+spec fn Run.ask(self) -> Ask { Ask { class: @class, amount: @amount } }
+
+// How many requests there are, if equal ones in a row count as one.
+pub spec fn run_count(asks: [Ask]) -> Int {
+  last = asks.last() else return 0
+  earlier = asks[..asks.size - 1]
+  run_count(earlier) + if earlier.last() == last { 0 } else { 1 }
+}
+
+// The requests that these reserves would let in, if each were decided as it came.
+pub spec fn accepted(asks: [Ask], capacity: Int, reserves: [Int]) -> [Ask] {
+  last = asks.last() else return []
+  before = accepted(asks[..asks.size - 1], capacity, reserves)
+  fits = every class in 0..last.class + 1 {
+    last.amount <= allowance_after(before, class, capacity, reserves)
+  }
+
+  if fits { before + [last] } else { before }
+}
+
+// How much more this class and those below it may take between them.
+pub spec fn allowance_after(sold: [Ask], class: Int, capacity: Int, reserves: [Int]) -> Int {
+  held = reserves.get(class - 1) else 0
+  capacity - held - sold.sum(ask => if ask.class >= class { ask.amount } else { 0 })
+}
+
+pub spec fn value_of(sold: [Ask], values: [Int]) -> Int {
+  sold.sum(ask => ask.amount * (values.get(ask.class) else 0))
 }

@@ -49,6 +49,19 @@ test "with a capacity of up to 50, a replay earns just what a planner does" (
     == earned_with([inner, outer], capacity, values, period)
 }
 
+test "in up to 1,000 runs of any amounts, a replay earns just what a planner does" {
+  var rng = random.new(each(0..60)), period = List<(Int, Int)>()
+  capacity = rng.between(1, 4 << rng.below(24))
+  for _ in 0..each(4, 40, 1000) {
+    request = (rng.below(3), rng.between(1, max(capacity >> rng.below(12), 1)))
+    period += List.filled(if rng.below(10) == 0 { rng.between(2, 60) } else { 1 }, request)
+  }
+
+  reserves = [rng.between(0, capacity), rng.between(0, capacity)].sorted()
+  expect earned(recorded(period, capacity), capacity, reserves, values)
+    == earned_with(reserves, capacity, values, period)
+}
+
 test "with many small requests, a replay is within a grain's worth of what a planner earns" {
   var rng = random.new(each(0..40)), period = List<(Int, Int)>()
   for _ in 0..rng.below(1000) { period.push((rng.below(3), rng.between(1, 40))) }

@@ -169,3 +169,43 @@ proof fn earlier_calls_could_be_made(
     )
   }
 }
+
+proof fn a_replay_decides_as_a_planner_does(
+  requests: [Request],
+  reserves: [Int],
+  capacity: Int,
+  values: [Int],
+) {
+  spec sold = replay.accepted(asks_in(requests, capacity), capacity, reserves)
+
+  require decided(requests, [], [], reserves, capacity, values.size) == requests
+  require every request in requests { request.class < values.size }
+
+  claim every class: Int {
+    replay.allowance_after(sold, class, capacity, reserves)
+      == capacity - held_above(reserves, class) - accepted_from(requests, class)
+  }
+
+  claim replay.value_of(sold, values) == requests.sum(request => {
+    if request.is_accepted { request.amount * values[request.class] } else { 0 }
+  })
+
+  if requests.last() is some(last) {
+    others = requests[..requests.size - 1]
+    prove decided(others, [], [], reserves, capacity, values.size) == others
+    prove last.is_accepted == leaves_room(others, reserves, capacity, last.class, last.amount)
+      and not last.is_cancelled
+    a_replay_decides_as_a_planner_does(others, reserves, capacity, values)
+    earlier = asks_in(others, capacity)
+    before = replay.accepted(earlier, capacity, reserves)
+    if 1 <= last.amount <= capacity {
+      ask = Ask { class: last.class, amount: last.amount }
+      prove asks_in(requests, capacity) == earlier + [ask]
+      prove sold == if last.is_accepted { before + [ask] } else { before }
+    } else {
+      prove asks_in(requests, capacity) == earlier
+      prove accepted_from(others, 0) >= 0
+      prove last.amount == 0 or not last.is_accepted
+    }
+  }
+}
