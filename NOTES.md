@@ -37,6 +37,10 @@
 15. Only an accepted request's amount can be changed. It keeps its number and its class, and counts
     once, where it first came, at its latest amount. Reserves move exactly as if it had asked for
     that amount from the start.
+16. In a period of up to 1,000 requests, what any reserves are judged to earn is exactly what a
+    planner with those reserves would have earned. Equal requests in a row from one class count as
+    one.
+17. The size of a saved planner's memory has a limit, and every earlier saved form still loads.
 
 ## Other rules
 - A request that's larger than the whole capacity is declined, even if it's willing to wait. It
@@ -50,10 +54,10 @@
 - "Has been paying", in rule 10, means in the periods that are remembered.
 - If several levels would pay equally well, a reserve that moves takes the highest that was tried.
 - A period with no requests is remembered like any other, so don't close one for a day off.
-- A period is remembered in short. Small requests that come together, up to 1/50 of the capacity in
-  all, are evened out within each class and replayed cheapest first. A class's small requests are
-  kept until they could fill the capacity, and so are its larger ones, each counted as that 1/50.
-  In a capacity under 100, that share is one unit.
+- A period that's over rule 16's limit is summarized. Small requests that come together, up to 1/50
+  of the capacity in all, are evened out within each class and replayed cheapest first. A class's
+  small requests are kept until they could fill the capacity, and so are its larger ones, each
+  counted as that 1/50. In a capacity under 100, that share is one unit.
 - A planner that was saved without any past periods, in the form with `carries` and `divisor`, has
   its reserves trusted like starting ones, unless its `divisor` is 1, as a new planner's was.
 - A planner that was saved before requests had numbers has its open period's numbered from 1.

@@ -159,8 +159,19 @@ most, between where it is and that period's demand above it. If no level pays, i
 - Reserves are tried in order, each both alone and with the later ones moving along. One between
   classes of the same value rises only if it's pushed.
 
-A request that's larger than the capacity doesn't count as demand. Periods are remembered in short,
-as [NOTES.md](NOTES.md) describes, so a replay of many requests is approximate.
+A request that's larger than the capacity doesn't count as demand.
+
+**A period of up to 1,000 requests is replayed exactly as it came.** Equal requests in a row from
+one class count as one toward that limit. Those that are cancelled, for 0 or larger than the
+capacity don't count.
+
+**A longer period is judged roughly, so the wrong reserve can be learned and kept for good.** It's
+remembered as a summary, which evens out and reorders small requests, and drops each class's later
+ones (see [NOTES.md](NOTES.md)). So the planner may never hold room that always pays, or hold room
+that never does. Take a capacity of 24,000 and values of 90 and 20, where class 1 asks for 10,000,
+9,995 and so on down to 500, and class 0 then asks for 3,000. It holds nothing and earns 480,000,
+where 3,000 would earn 690,000. A file from an earlier version may have summaries of short periods
+too, which are used until they're forgotten.
 
 On 300 drawn mixes of sizes, chances and values, the planner earned 99.7% of what the best fixed
 reserves on a grid did, on average, and 92% at worst. But it can't foresee demand, so keep an eye on
@@ -232,11 +243,12 @@ a close of 300 requests took 0.1 s with 10 classes, and 0.5 s with 30.
 - The first reserve is only ever moved to 0, or to a level that would hold the smallest remembered
   request from class 0. So if those are all for 800, it's never moved to 796. If one is for 5, this
   doesn't protect the others.
+- A close remembers a period within the limit just as it came, and changes no earlier one that it
+  keeps. A replay of it, with any reserves, earns exactly what a planner with those reserves does
+  from the same requests, with no cancellations, changes or waiting.
 
-No proof says that reserves ever move, or that a move really pays. It's only tested that a period is
-remembered faithfully, that the estimate is right, and that a close uses the search's answer. The
-estimate can be far out when a class makes many requests in a period, as [REVIEWS.md](REVIEWS.md)
-shows.
+No proof says that reserves ever move, or that a move really pays. It's only tested that the replays
+are weighed rightly, and that a close uses the search's answer.
 
 **Reports**
 - `earned` is the value of the requests that stand accepted after the close.
@@ -264,8 +276,8 @@ shows.
 - That reserves move exactly as if cancelled requests had never been made, nobody had waited, and
   changed requests had asked for their latest amounts from the start. They're compared with those
   of a second planner, which is told just that.
-- That a replay earns what a planner would have in a short period, and close to it in some periods
-  of many small requests.
+- That a replay of a summary earns close to what a planner would have, in some periods of many small
+  requests.
 - That a regular load that pays for its room isn't declined, and that a lower `steadiness` follows
   change sooner and a higher one wanders less.
 - That the reserves settle at good levels. In three simulations, with three classes and a uniformly
@@ -277,6 +289,7 @@ shows.
 - The defaults in `Options`, and the text that a loss is shown as.
 - That files in today's saved form and the three before it still load.
 - That a remembered period is short, and that a period of a million requests takes at most 2 s.
-  So does one with 50,000 waiting and 10,000 cancellations.
+  So does one with 50,000 waiting and 10,000 cancellations. With two classes and 952 different
+  requests in every period, a close takes at most 1 s.
 
 The other times, the memory and the percentages above were measured by hand.

@@ -1,4 +1,4 @@
-// Keeps a short record of a period's requests, to replay with other reserves.
+// Keeps a record of a period's requests, to replay with other reserves.
 
 part proofs/runs
 
@@ -13,17 +13,42 @@ pub data Run { class: Size, amount: Int, count: Int } where amount >= 1 and coun
 
 pub type Period = List<Run>
 
+// A period of up to this many runs is recorded just as it came.
+const max_exact_runs = 1000
+
 // A request for more than a grain is large. Finer grains make records longer, and replays slower.
 const grains_per_capacity = 50
 
-// Returns a record whose size is limited by the number of classes, however many requests there are.
-// Large requests keep their sizes and their order. The small ones between them are taken a grain at
-// a time, and evened out.
+// Returns the period as it came, or a summary if it's too long to keep.
 pub fn record(asks: [Ask], capacity: Int, classes: Size) -> Period {
   proved require every ask in asks { ask.class < classes and ask.amount <= capacity }
 
   claim every run in result { run.class < classes }
   claim if run_count(asks) <= 1000 { spelled_out(result) == asks }
+
+  var period = Period()
+  for at, ask in asks {
+    invariant every run in period { run.class < classes and run.count <= at }
+    invariant period.last()?.ask() == asks[..at].last()
+    invariant spelled_out(period) == asks[..at] and period.size == run_count(asks[..at])
+
+    add(edit period, Run { class: ask.class, amount: ask.amount, count: 1 })
+    if period.size > max_exact_runs {
+      proof later_requests_take_no_run_away(asks, at + 1)
+      return summary(asks, capacity, classes)
+    }
+  }
+
+  period
+}
+
+// Returns a record whose size is limited by the number of classes, however many requests there are.
+// Large requests keep their sizes and their order. The small ones between them are taken a grain at
+// a time, and evened out.
+fn summary(asks: [Ask], capacity: Int, classes: Size) -> Period {
+  proved require every ask in asks { ask.class < classes }
+
+  claim every run in result { run.class < classes }
 
   grain = max(capacity / grains_per_capacity, 1)
   var period = Period(), tallies = List.filled(classes, Tally {}), left = grain

@@ -2,6 +2,16 @@
 
 part of replay
 
+proof fn later_requests_take_no_run_away(asks: [Ask], count: Int) {
+  require 0 <= count <= asks.size
+
+  claim run_count(asks[..count]) <= run_count(asks)
+
+  if count < asks.size {
+    later_requests_take_no_run_away(asks[..asks.size - 1], count)
+  }
+}
+
 // `room` is the most that the run's class could be given after the earlier requests.
 proof fn a_run_is_accepted_until_it_fills_its_room(
   earlier: [Ask],
