@@ -701,8 +701,12 @@ pub fn Planner.close_period(edit self) -> Report {
     any period in @recent { replay.has_fitting_top_request(period, @reserves[0]) }
   }
 
+  // Reserves never stay put when it would pay to follow the period's demand.
+  claim Evidence { ..(old self).evidence(), recent: @recent }.misses_no_move_to_demand(@reserves)
+
   @remember_period()
   reserves = @next_reserves()
+  prove identical(@evidence(), Evidence { ..(old self).evidence(), recent: @recent })
 
   // Nobody else can come now, so nothing is held.
   for i, reserve in @reserves { @allowances[i + 1] += reserve }
@@ -763,9 +767,12 @@ fn Planner.remember_period(edit self) {
   claim identical(self, Planner { ..old self, recent: @recent })
   claim @recent.size == min((old @recent).size + 1, nudge.span(@steadiness))
   claim @remembers(old @recent, @requests)
+  claim @remembers_top_demand()
 
   asks = usable_requests(@requests, @capacity)
     .map(request => Ask { class: request.class, amount: request.amount })
+  prove asks == asks_in(@requests, @capacity)
+  prove replay.top_demand(asks) == demand_above(@requests, 0, @capacity)
   if @recent.size == nudge.span(@steadiness) { _ = @recent.remove(0) }
   @recent.push(replay.record(asks, @capacity, @values.size))
 }
@@ -775,6 +782,9 @@ fn usable_requests(requests: [Request], capacity: Int) -> List<Request> {
 }
 
 fn Planner.next_reserves(self) -> List<Int> {
+  proved require @remembers_top_demand()
+
+  claim @evidence().misses_no_move_to_demand(result)
   claim result.size == @reserves.size and is_nested(result, @capacity)
   claim every i, reserve in result {
     is_between(reserve, @reserves[i], demand_above(@requests, i, @capacity))
@@ -788,19 +798,24 @@ fn Planner.next_reserves(self) -> List<Int> {
     any period in @recent { replay.has_fitting_top_request(period, result[0]) }
   }
 
-  demands = @demands()
+  @evidence().next_reserves()
+}
 
-  evidence = Evidence {
+fn Planner.evidence(self) -> Evidence {
+  claim result.capacity == @capacity and result.values == @values and result.reserves == @reserves
+  claim result.recent == @recent and result.span == min(2 * @steadiness, 500)
+  claim result.is_trusted == @is_trusted and result.demands.size == @reserves.size
+  claim every i, demand in result.demands { demand == @served(i) }
+
+  Evidence {
     capacity: @capacity,
     values: @values,
     reserves: @reserves,
-    demands,
+    demands: @demands(),
     recent: @recent,
     span: nudge.span(@steadiness),
     is_trusted: @is_trusted,
   }
-
-  evidence.next_reserves()
 }
 
 // Returns the demand above each reserve, as far as the capacity.
@@ -1248,6 +1263,11 @@ pub spec fn Planner.remembers(self, earlier: [List<Run>], requests: [Request]) -
   asks = asks_in(requests, @capacity)
   earlier.ends_with(@recent[..@recent.size - 1])
     and if replay.run_count(asks) <= 1000 { replay.spelled_out(latest) == asks }
+}
+
+// Whether room for all of class 0's demand would hold one of its remembered requests.
+spec fn Planner.remembers_top_demand(self) -> Bool {
+  @served(0) == 0 or any period in @recent { replay.has_fitting_top_request(period, @served(0)) }
 }
 
 // The requests that some reserve could have made a difference to, in order.

@@ -28,7 +28,7 @@ pub data Evidence {
   reserves: [Int],
 
   // For each reserve, the demand above it in the period that's closing, as far as the capacity.
-  demands: [Int],
+  demands: List<Int>,
 
   // At most `span` periods, ending with the one that's closing.
   recent: [Period],
@@ -46,6 +46,8 @@ pub fn Evidence.next_reserves(self) -> List<Int> {
 
   // They move only if that pays.
   claim result == @reserves or @gain(result, @earnings(@reserves)) > 0
+
+  claim @misses_no_move_to_demand(result)
 
   baseline = @earnings(@reserves)
   var best = copy @reserves, best_gain = i128(0)
@@ -212,6 +214,7 @@ pub spec fn Evidence.is_valid(self) -> Bool {
     and @recent.size <= @span <= max_span
     and is_nested(@reserves, @capacity)
     and is_nested(@demands, @capacity)
+    and (@demands.is_empty() or @is_of_use(@demands[0]))
     and every value in @values { value >= 1 and @capacity * value <= max_int }
     and every period in @recent {
       every run in period { run.class < @values.size }
@@ -223,6 +226,39 @@ pub spec fn Evidence.allows(self, plan: [Int]) -> Bool {
   plan.size == @reserves.size
     and @allows_first(plan)
     and (plan.is_empty() or plan[0] == @reserves[0] or @is_of_use(plan[0]))
+}
+
+// Whether choosing this plan moves the reserves if following the demand would pay, and pays at
+// least as well as that would.
+pub spec fn Evidence.misses_no_move_to_demand(self, chosen: [Int]) -> Bool {
+  opaque
+
+  @is_valid() and @allows(chosen) and every plan: [Int] {
+    if @goes_all_the_way(plan) or @only_lowers(plan) {
+      @allows(plan)
+        and if @earnings(@reserves) returns baseline
+            and @gain(plan, baseline) returns gain
+            and @gain(chosen, baseline) returns chosen_gain
+            and gain > 0 {
+              chosen != @reserves and chosen_gain >= gain
+            }
+    }
+  }
+}
+
+spec fn Evidence.goes_all_the_way(self, plan: [Int]) -> Bool {
+  plan.size == @reserves.size and every i, level in plan { level == @furthest(i) }
+}
+
+spec fn Evidence.only_lowers(self, plan: [Int]) -> Bool {
+  plan.size == @reserves.size and every i, level in plan { level == min(@reserves[i], @demands[i]) }
+}
+
+// Between two classes of the same value, a reserve rises only as far as it's pushed.
+spec fn Evidence.furthest(self, i: Int) -> Int {
+  demand = @demands.get(i) else return 0
+  if @values.get(i) != @values.get(i + 1) { return demand }
+  min(demand, max(@reserves.get(i) else 0, @furthest(i - 1)))
 }
 
 spec fn Evidence.is_of_use(self, first_reserve: Int) -> Bool {

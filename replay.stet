@@ -25,11 +25,18 @@ pub fn record(asks: [Ask], capacity: Int, classes: Size) -> Period {
 
   claim every run in result { run.class < classes }
   claim if run_count(asks) <= 1000 { spelled_out(result) == asks }
+  claim if top_demand(asks) > 0 {
+    has_fitting_top_request(result, min(top_demand(asks), capacity))
+  }
 
   var period = Period()
   for at, ask in asks {
     invariant every run in period { run.class < classes and run.count <= at }
     invariant period.last()?.ask() == asks[..at].last()
+    invariant if top_demand(asks[..at]) > 0 {
+      has_fitting_top_request(period, min(top_demand(asks[..at]), capacity))
+    }
+
     invariant spelled_out(period) == asks[..at] and period.size == run_count(asks[..at])
 
     add(edit period, Run { class: ask.class, amount: ask.amount, count: 1 })
@@ -46,13 +53,28 @@ pub fn record(asks: [Ask], capacity: Int, classes: Size) -> Period {
 // Large requests keep their sizes and their order. The small ones between them are taken a grain at
 // a time, and evened out.
 fn summary(asks: [Ask], capacity: Int, classes: Size) -> Period {
-  proved require every ask in asks { ask.class < classes }
+  proved require every ask in asks { ask.class < classes and ask.amount <= capacity }
 
   claim every run in result { run.class < classes }
+  claim if top_demand(asks) > 0 {
+    has_fitting_top_request(result, min(top_demand(asks), capacity))
+  }
 
   grain = max(capacity / grains_per_capacity, 1)
   var period = Period(), tallies = List.filled(classes, Tally {}), left = grain
-  for ask in earliest(asks, capacity, grain) {
+  kept = earliest(asks, capacity, grain)
+  for at, ask in kept {
+    invariant grain - left <= max(capacity, 0)
+    invariant if at > 0 {
+      tallies[0].total <= top_demand(kept[..at])
+    } else {
+      tallies.all(tally => tally.total == 0)
+    }
+
+    invariant if top_demand(kept[..at]) > 0 {
+      tallies[0].count > 0 or has_fitting_top_request(period, min(top_demand(kept[..at]), capacity))
+    }
+
     invariant tallies.size == classes and 0 <= grain - left <= max_int
     invariant every tally in tallies { tally.total <= grain - left }
     invariant every run in period { run.class < classes }
@@ -78,9 +100,16 @@ fn earliest(asks: [Ask], capacity: Int, grain: Int) -> List<Ask> {
   require grain >= 1
 
   claim every ask in result { asks.has(ask) }
+  claim top_demand(result) <= top_demand(asks)
+  claim if capacity > 0 and top_demand(asks) > 0 { top_demand(result) > 0 }
 
   var kept = List<Ask>(), budgets = Map<(Int, Bool), Int>()
-  for ask in asks {
+  for at, ask in asks {
+    invariant 0 <= top_demand(kept) <= top_demand(asks[..at])
+    invariant if capacity > 0 and top_demand(kept) == 0 {
+      top_demand(asks[..at]) == 0 and not budgets.has((0, true)) and not budgets.has((0, false))
+    }
+
     edit budget = budgets.get_or_insert((ask.class, ask.amount > grain), capacity)
     if budget > 0 {
       budget -= min(ask.amount, grain)
@@ -96,7 +125,21 @@ data Tally { total: Int = 0, count: Int = 0 } where 0 <= count <= total
 
 // Adds as many requests as each class made, with the same total, starting with the cheapest class.
 fn add_evenly(edit period: Period, tallies: [Tally]) {
+  claim every room: Int {
+    if has_fitting_top_request(old period, room)
+        or (tallies.first() is some(top) and top.count > 0 and top.total <= room) {
+      has_fitting_top_request(period, room)
+    }
+  }
+
   for class, tally in reverse tallies {
+    invariant every room: Int {
+      if has_fitting_top_request(old period, room)
+          or (class == 0 and tallies.first() is some(top) and top.count > 0 and top.total <= room) {
+        has_fitting_top_request(period, room)
+      }
+    }
+
     if tally.count == 0 { continue }
     amount = tally.total / tally.count
     larger = tally.total % tally.count
@@ -109,6 +152,12 @@ fn add_evenly(edit period: Period, tallies: [Tally]) {
 }
 
 fn add(edit period: Period, run: Run) {
+  claim every room: Int {
+    if has_fitting_top_request(old period, room) or (run.class == 0 and run.amount <= room) {
+      has_fitting_top_request(period, room)
+    }
+  }
+
   if period.last() is some(last)
       and (last.class, last.amount) == (run.class, run.amount)
       and last.count.checked_add(run.count) is some(count) {
@@ -205,6 +254,11 @@ fn sell(edit allowances: List<Int>, run: Run) -> Int {
 // Whether class 0 made a request that this much room would hold.
 pub spec fn has_fitting_top_request(period: [Run], room: Int) -> Bool {
   any run in period { run.class == 0 and run.amount <= room }
+}
+
+// How much class 0 asked for.
+pub spec fn top_demand(asks: [Ask]) -> Int {
+  asks.sum(ask => if ask.class == 0 { ask.amount } else { 0 })
 }
 
 // The requests that a record stands for, one by one.

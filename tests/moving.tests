@@ -93,6 +93,55 @@ test "with three, a move always pays, and at least as well as any move of the fi
   })
 }
 
+// The two moves that README.md says are never passed over.
+fn Model.moves_to_demand(self, reserves: [Int]) -> List<List<Int>> {
+  var all_the_way = List<Int>(), lowered = List<Int>()
+  for i, reserve in reserves {
+    asked = @newest_first[0].sum(((class, amount)) => if class <= i { amount } else { 0 })
+    demand = min(asked, capacity)
+    may_not_rise = demand > reserve and @values[i] == @values[i + 1]
+    all_the_way.push(if may_not_rise { max(reserve, all_the_way.last() else 0) } else { demand })
+    lowered.push(min(reserve, demand))
+  }
+
+  [all_the_way, lowered]
+}
+
+// A season's periods are all alike, and most classes are missing from it.
+fn drawn_season(edit rng: random.Rng, classes: Int) -> Period {
+  var period = Period()
+  for class in reverse 0..classes {
+    count = max(rng.between(-2, 2), 0)
+    period += drawn_asks(edit rng, class, count, 1, capacity >> rng.below(3))
+  }
+
+  period
+}
+
+test "as seasons change, any number of reserves do at least as well as by following the demand" {
+  var rng = random.new(each(0..80)), values: List<Int> = [rng.between(1, 9)], start = List<Int>()
+  for _ in 1..each(2, 3, 4, 7) {
+    values.insert(0, values[0] + max(rng.between(-4, 20), 0))
+    start.push(rng.between(0, capacity))
+  }
+
+  steadiness = rng.between(1, 3)
+  is_trusted = rng.below(2) == 0
+  starting_reserves = if is_trusted { some(start.sorted()) } else { none }
+  var planner = Planner(capacity, values, Options { steadiness, starting_reserves })
+  var model = Model { values, span: 2 * steadiness, is_trusted }, period = Period()
+  for at in 0..30 {
+    if at == 0 or rng.below(5) == 0 { period = drawn_season(edit rng, values.size) }
+    before = copy planner.reserves
+    _ = run_period(edit planner, period)
+    model.newest_first.insert(0, period)
+
+    gain = model.gain(before, planner.reserves)
+    expect planner.reserves == before or gain > 0
+    for plan in model.moves_to_demand(before) { expect gain >= model.gain(before, plan) }
+  }
+}
+
 // Lowering the first reserve alone frees nothing for class 2, and the second can't go below it.
 test "reserves fall together when neither would gain by falling alone" {
   var planner = Planner(100, [90, 50, 20], Options { starting_reserves: [80, 90] })
