@@ -41,6 +41,9 @@
     planner with those reserves would have earned. Equal requests in a row from one class count as
     one.
 17. The size of a saved planner's memory has a limit, and every earlier saved form still loads.
+18. Reserves never stay put when it would pay to move them all as far toward the period's demand as
+    rule 6 allows, or to lower to that demand just those that are above it. The move that's made
+    pays at least as well as both.
 
 ## Other rules
 - A request that's larger than the whole capacity is declined, even if it's willing to wait. It
@@ -53,6 +56,8 @@
   and a capacity of 10, a new planner holds 6, but one that starts at 10 stays at 10.
 - "Has been paying", in rule 10, means in the periods that are remembered.
 - If several levels would pay equally well, a reserve that moves takes the highest that was tried.
+  One of rule 18's moves is taken only if it pays more than the best of those, and if its two moves
+  tie, all go toward the demand.
 - A period with no requests is remembered like any other, so don't close one for a day off.
 - A period that's over rule 16's limit is summarized. Small requests that come together, up to 1/50
   of the capacity in all, are evened out within each class and replayed cheapest first. A class's

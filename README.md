@@ -158,6 +158,9 @@ most, between where it is and that period's demand above it. If no level pays, i
   above would have needed in any of those periods. So a load of 800 gets 800 or nothing.
 - Reserves are tried in order, each both alone and with the later ones moving along. One between
   classes of the same value rises only if it's pushed.
+- Two moves of all the reserves at once are tried last, with no rounding, and taken if they pay
+  more. One takes each as far toward its demand as it may go. The other lowers to their demand just
+  those that are above it.
 
 A request that's larger than the capacity doesn't count as demand.
 
@@ -240,6 +243,8 @@ a close of 300 requests took 0.1 s with 10 classes, and 0.5 s with 30.
   than the capacity.
 - A reserve between two classes of the same value rises only to keep up with the reserve before it.
 - The search for new reserves picks a move only if its own estimate says that the move pays.
+- With any number of classes, a close never leaves the reserves as they are if, by that estimate,
+  one of the two moves of all at once would pay. The move that it makes pays at least as well.
 - The first reserve is only ever moved to 0, or to a level that would hold the smallest remembered
   request from class 0. So if those are all for 800, it's never moved to 796. If one is for 5, this
   doesn't protect the others.
@@ -247,8 +252,9 @@ a close of 300 requests took 0.1 s with 10 classes, and 0.5 s with 30.
   keeps. A replay of it, with any reserves, earns exactly what a planner with those reserves does
   from the same requests, with no cancellations, changes or waiting.
 
-No proof says that reserves ever move, or that a move really pays. It's only tested that the replays
-are weighed rightly, and that a close uses the search's answer.
+It's only tested that the estimate weighs the replays as "How it learns" says, and that a close moves
+only when the search says to. No proof says that a move will pay in the periods to come, or that
+it's the best of all those allowed.
 
 **Reports**
 - `earned` is the value of the requests that stand accepted after the close.
@@ -271,8 +277,8 @@ are weighed rightly, and that a close uses the search's answer.
 
 ## What's only tested
 - That reserves do move, up and down, by the rule above. It's compared with a slow model, in full
-  for two classes and in part for three. Worked cases check that each of six reserves rises, and is
-  rounded down to whole requests.
+  for two classes and in part for three, four and seven. Worked cases check that each of six
+  reserves rises, and is rounded down to whole requests, and that reserves fall after a peak season.
 - That reserves move exactly as if cancelled requests had never been made, nobody had waited, and
   changed requests had asked for their latest amounts from the start. They're compared with those
   of a second planner, which is told just that.

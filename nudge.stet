@@ -38,37 +38,80 @@ pub data Evidence {
   is_trusted: Bool,
 }
 
-// Tries moving each reserve in turn, starting from the best plan so far.
+// Tries moving each reserve in turn, starting from the best plan so far, and then all at once.
 pub fn Evidence.next_reserves(self) -> List<Int> {
   proved require @is_valid()
 
   claim @allows(result)
 
-  // They move only if that pays.
+  // They move only if that pays, and they do move if following the demand would.
   claim result == @reserves or @gain(result, @earnings(@reserves)) > 0
-
   claim @misses_no_move_to_demand(result)
 
   baseline = @earnings(@reserves)
-  var best = copy @reserves, best_gain = i128(0)
+  var best = Choice { plan: copy @reserves, gain: 0 }
   for i in 0..@reserves.size {
-    invariant @allows(best) and best_gain >= 0
-    invariant best == @reserves or @gain(best, baseline) > 0
+    invariant @allows(best.plan)
+    invariant best.gain == @gain(best.plan, baseline) and (best.plan == @reserves or best.gain > 0)
 
-    plans = @trials(best, i)
-    for plan in plans {
-      invariant @allows(best) and best_gain >= 0
-      invariant best == @reserves or @gain(best, baseline) > 0
-
-      gain = @gain(plan, baseline)
-      if gain > best_gain {
-        best = plan
-        best_gain = gain
-      }
-    }
+    plans = @trials(best.plan, i)
+    @try_each(plans, baseline, edit best)
   }
 
-  best
+  // Several reserves may have to move, each by its own amount, before any of them pays.
+  moves = [@all_the_way(), @lowered()]
+  @try_each(moves, baseline, edit best)
+  best.plan
+}
+
+data Choice { plan: List<Int>, gain: i128 }
+
+// Replaces `best` with any plan that pays more, so that a tie goes to the one that was tried first.
+fn Evidence.try_each(self, plans: [List<Int>], baseline: [Int], edit best: Choice) {
+  proved require @is_valid() and baseline.size == @recent.size
+  proved require @allows(best.plan) and every plan in plans { @allows(plan) }
+
+  claim @allows(best.plan)
+  claim best == old best or (best.gain > old best.gain and best.gain == @gain(best.plan, baseline))
+  claim every plan in plans { @gain(plan, baseline) <= best.gain }
+
+  for at, plan in plans {
+    invariant @allows(best.plan)
+    invariant best == old best
+      or (best.gain > old best.gain and best.gain == @gain(best.plan, baseline))
+    invariant every tried in plans[..at] { @gain(tried, baseline) <= best.gain }
+
+    gain = @gain(plan, baseline)
+    if gain > best.gain { best = Choice { plan, gain } }
+  }
+}
+
+// Moves each reserve as far toward its demand as it may go.
+fn Evidence.all_the_way(self) -> List<Int> {
+  proved require @is_valid()
+
+  claim @allows(result)
+  claim every other: [Int] { @goes_all_the_way(other) == (other == result) }
+
+  var plan = List<Int>()
+  for i, demand in @demands {
+    invariant plan.size == i and @allows_first(plan)
+    invariant every j, level in plan { level == @furthest(j) and level <= @demands[j] }
+
+    plan.push(max(min(demand, @highest(i)), plan.last() else 0))
+  }
+
+  plan
+}
+
+// Lowers to their demand just the reserves that are above it.
+fn Evidence.lowered(self) -> List<Int> {
+  proved require @is_valid()
+
+  claim @allows(result)
+  claim every other: [Int] { @only_lowers(other) == (other == result) }
+
+  List.filled_by(@reserves.size, i => @lowest(i))
 }
 
 // Returns plans that move reserve i, from the highest level down, so that a tie keeps more room.
@@ -157,12 +200,18 @@ fn Evidence.moved(self, plan: [Int], i: Int, level: Int, shift: Int) -> List<Int
 fn Evidence.gain(self, plan: [Int], baseline: [Int]) -> i128 {
   proved require @is_valid() and @allows(plan) and baseline.size == @recent.size
 
+  claim never panics
+  claim result >= 0
+  claim if baseline == @earnings(plan) { result == 0 }
+
   unseen = @span - @recent.size
   var total = i128(0), worst = i128(0)
   for at, earned in @earnings(plan) {
     invariant -(1 << 74) * at <= total <= (1 << 74) * at and -(1 << 64) <= worst <= 0
+    invariant if baseline == @earnings(plan) { total == 0 }
 
     gain = i128(earned) - baseline[at]
+    prove -(1 << 74) <= gain * (unseen + at + 1) <= 1 << 74
     total += gain * (unseen + at + 1)
     worst = min(worst, gain)
   }
@@ -181,6 +230,7 @@ fn Evidence.gain(self, plan: [Int], baseline: [Int]) -> i128 {
 fn Evidence.earnings(self, plan: [Int]) -> List<Int> {
   proved require @is_valid() and @allows(plan)
 
+  claim never panics
   claim result.size == @recent.size
 
   @recent.map(period => replay.earned(period, @capacity, plan, @values))
