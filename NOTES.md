@@ -1,12 +1,10 @@
 # Notes
 
 ## Open questions
-- **What if a raised amount doesn't fit?** The ticket doesn't say. Rules 1 and 5 still hold, so I took
-  it that the change fails, as full or reserved, unless a new request of that class for the extra
-  would be accepted. The request keeps its old amount. The extra doesn't wait, and isn't learned from
-  as demand, since a change that fails leaves the planner as it was.
-- **Who gets the room that a lowered amount frees?** The ticket doesn't say. Rule 11 still holds, so
-  the waiting list is offered it at once, as after a cancellation. So a change can't always be undone.
+- **Is a move that pays just as well as one of rule 18's all right?** The ticket allows one that
+  pays more, and doesn't mention ties. I kept what the search already chose, since it's rounded down
+  to whole requests. So for one cheap request for 5 and two valuable ones for 6, in a capacity of
+  10, it holds 6 and not 10, though both earn the same.
 
 ## Rules that must always hold
 1. The requests that stand accepted never add up to more than the capacity.
@@ -56,8 +54,7 @@
   and a capacity of 10, a new planner holds 6, but one that starts at 10 stays at 10.
 - "Has been paying", in rule 10, means in the periods that are remembered.
 - If several levels would pay equally well, a reserve that moves takes the highest that was tried.
-  One of rule 18's moves is taken only if it pays more than the best of those, and if its two moves
-  tie, all go toward the demand.
+  If rule 18's two moves pay more than that, and tie with each other, all go toward the demand.
 - A period with no requests is remembered like any other, so don't close one for a day off.
 - A period that's over rule 16's limit is summarized. Small requests that come together, up to 1/50
   of the capacity in all, are evened out within each class and replayed cheapest first. A class's

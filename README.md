@@ -100,6 +100,12 @@ never been made, and nobody had been willing to wait. So held room that nobody c
 wasted, even if the close sold it to the list, and a valuable request that was crowded out counts as
 lost, even if it waited and got in.
 
+**Late cancellations can lose money for good.** If cheap bookings crowd out a valuable request and
+are then cancelled or lowered, the planner never learns to hold room against them. Take a capacity
+of 10 and values of 90 and 20. Each day class 1 books 6 and 4, class 0 is declined 4, and the cheap
+4 is then cancelled. It holds nothing, earns 120 and reports 360 lost, where a reserve of 4 would
+earn 480.
+
 With 150,000 requests, a third of them waiting, 10,000 cancellations took 0.02 s in all. With a
 million requests, 100,000 took 0.5 s. Loading makes the open period's requests and cancellations
 again, so it takes at least as long as they did.
@@ -141,6 +147,18 @@ earned 200
 A change that fails leaves the planner as it was, so a refused raise neither waits nor counts as
 demand. The `ChangeError` is `:never_given`, `:period_closed`, `:not_accepted` (the request is
 waiting, declined or cancelled), `:negative_amount`, `:no_room(:full)` or `:no_room(:reserved)`.
+
+**Room that valuable raises rely on is given up, and the loss then shows as 0.** A raise that's
+granted counts as if it had come with its booking, ahead of later cheap requests, so the reserve
+looks needless. One that's refused counts nowhere. Take a capacity of 10, values of 90 and 20, and a
+reserve of 4. Each day class 0 books 1 and cheap requests take what they may, and on two days in
+three the booking is then raised to 4. That earns 390 a day, until the reserve falls to 1. It then
+earns 270, and reports 0 lost.
+
+**A program can pass a refused extra in as a new request,** with `request(class, extra)`, so that it
+counts as demand and in `lost`. The room is still given up now and then, but it's soon won back, and
+that example earns about 370 a day. Lowering a cheap booking late has the same risk as cancelling
+it.
 
 With a million requests, 100,000 changes took 0.3 s. Each change is kept until the close, and is
 saved, and made again on loading.
@@ -201,8 +219,9 @@ amounts in the millions, or 10,000 loads of 8,001 to 11,000 kg for a truck that 
 default search took up to about half a second and 200 MB.
 
 A period of a million small requests in three classes took about 0.1 s in all, with the memory full.
-The saved planner was then up to 3 MB, or 14 MB at the highest steadiness. More classes cost more:
-a close of 300 requests took 0.1 s with 10 classes, and 0.5 s with 30.
+The saved planner was then up to 3 MB, or 14 MB at the highest steadiness. Periods of 1,000
+different requests save at about that size too. More classes cost more: a close of 300 requests took
+0.1 s with 10 classes, and 0.5 s with 30. One of 1,000 requests took 5 s with 100 classes.
 
 ## What's proved
 **Decisions**
@@ -252,9 +271,9 @@ a close of 300 requests took 0.1 s with 10 classes, and 0.5 s with 30.
   keeps. A replay of it, with any reserves, earns exactly what a planner with those reserves does
   from the same requests, with no cancellations, changes or waiting.
 
-It's only tested that the estimate weighs the replays as "How it learns" says, and that a close moves
-only when the search says to. No proof says that a move will pay in the periods to come, or that
-it's the best of all those allowed.
+It's only tested that the estimate weighs the replays as "How it learns" says, and that a close
+moves only when the search says to. No proof says that a move will pay in the periods to come, or
+that it's the best of all those allowed.
 
 **Reports**
 - `earned` is the value of the requests that stand accepted after the close.
@@ -290,6 +309,7 @@ it's the best of all those allowed.
   random number of one-unit requests from each, the planner earns at least 98% of what the best
   fixed reserves would have. With large loads of drawn sizes, chances and values, it earns at least
   95% of the better of holding for them and not. Other demand can do much worse, as described above.
+- The examples above of money that's lost to late cancellations and refused raises.
 - That the search stops after `hindsight_steps`, and that it needs few steps in some common cases.
   No proof says how narrow a range is, or that more steps never widen it.
 - The defaults in `Options`, and the text that a loss is shown as.

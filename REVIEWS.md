@@ -1,4 +1,6 @@
 # Reviews
+The three bugs below have since been fixed, apart from periods over README.md's limit of 1,000
+requests. The owner has settled the questions by leaving the behavior as it is.
 
 ## 2027-01-09, of 7a0d25f
 One bug was found, in the learning. None was found in decisions, changes, reports or saving.

@@ -153,6 +153,12 @@ test "reserves fall together when neither would gain by falling alone" {
   expect planner.reserves == [0, 10]
 }
 
+test "a level that's rounded down is kept, if going all the way to the demand pays no more" {
+  var planner = Planner(10, [90, 20])
+  _ = run_period(edit planner, [(1, 5), (0, 6), (0, 6)])
+  expect planner.reserves == [6]
+}
+
 test "the third reserve rises" {
   var planner = Planner(10, [90, 80, 70, 20])
   _ = run_period(edit planner, [(3, 5), (3, 4), (2, 4)])
