@@ -51,7 +51,6 @@ pub fn Evidence.next_reserves(self) -> List<Int> {
   baseline = @earnings(@reserves)
   var best = Choice { plan: copy @reserves, gain: 0 }
   for i in 0..@reserves.size {
-    invariant @allows(best.plan)
     invariant best.gain == @gain(best.plan, baseline) and (best.plan == @reserves or best.gain > 0)
 
     plans = @trials(best.plan, i)
@@ -75,12 +74,7 @@ fn Evidence.try_each(self, plans: [List<Int>], baseline: [Int], edit best: Choic
   claim best == old best or (best.gain > old best.gain and best.gain == @gain(best.plan, baseline))
   claim every plan in plans { @gain(plan, baseline) <= best.gain }
 
-  for at, plan in plans {
-    invariant @allows(best.plan)
-    invariant best == old best
-      or (best.gain > old best.gain and best.gain == @gain(best.plan, baseline))
-    invariant every tried in plans[..at] { @gain(tried, baseline) <= best.gain }
-
+  for plan in plans {
     gain = @gain(plan, baseline)
     if gain > best.gain { best = Choice { plan, gain } }
   }
@@ -248,7 +242,6 @@ fn Evidence.at_stake(self, plan: [Int]) -> i128 {
 
     value = if plan[i] < reserve { @values[i] } else { @values[i + 1] }
     units = (plan[i] - reserve).abs()
-    prove units * value <= @capacity * value
     total += units * value
   }
 

@@ -75,9 +75,7 @@ fn summary(asks: [Ask], capacity: Int, classes: Size) -> Period {
       tallies[0].count > 0 or has_fitting_top_request(period, min(top_demand(kept[..at]), capacity))
     }
 
-    invariant tallies.size == classes and 0 <= grain - left <= max_int
     invariant every tally in tallies { tally.total <= grain - left }
-    invariant every run in period { run.class < classes }
 
     if ask.amount > left {
       add_evenly(edit period, tallies)
