@@ -1,6 +1,8 @@
 #!/bin/sh
 # Adds the package to a new program that may never panic or hang, as a user would. The package's own
 # proofs can pass while an importer is warned about it, or refused.
+#
+# It takes over a minute, so the gate doesn't run it. Run it from the project's top after a change.
 set -eu
 
 package=$PWD
