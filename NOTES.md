@@ -1,11 +1,5 @@
 # Notes
 
-## Open questions
-- **Is a move that pays just as well as one of rule 18's all right?** The ticket allows one that
-  pays more, and doesn't mention ties. I kept what the search already chose, since it's rounded down
-  to whole requests. So for one cheap request for 5 and two valuable ones for 6, in a capacity of
-  10, it holds 6 and not 10, though both earn the same.
-
 ## Rules that must always hold
 1. The requests that stand accepted never add up to more than the capacity.
 2. Reserves are whole numbers from 0 to the capacity, and each includes the one before it.
@@ -14,62 +8,60 @@
    values and the options never change.
 5. Until the close, cheaper classes never have room that's held for better ones. A request is
    declined, made to wait or refused a larger amount only if it would take such room or doesn't fit.
-6. A reserve never falls when the demand above it reached it, never rises when it didn't, and never
-   moves past that demand. Between two classes of the same value, it rises only as far as the
-   reserve before it pushes it.
-7. The value reported as lost is what the best choice of that period's requests would have earned,
-   less what was earned. If it's a range, the true loss is inside it.
-8. A planner that's saved is loaded as the same planner, with its numbers, list, cancellations and
-   changes.
-9. No call panics or loops forever.
-10. Reserves move only if that pays, by the rule in README.md. So room that has been paying for a
-    large request isn't whittled away until that request no longer fits.
-11. Nobody is left waiting whom the planner would accept as a new request, and nobody lapses who
-    fits in what the close leaves unused.
-12. An accepted request stays accepted unless it's cancelled. A cancelled or declined one is never
-    accepted later.
-13. A cancelled request counts nowhere: not in earnings, hindsight or demand. Reserves move exactly
-    as if it had never been made, and nobody had been willing to wait.
-14. Requests are numbered from 1, across periods, so a late cancellation can't hit somebody else's
-    booking. A call that fails changes nothing, and uses no number.
-15. Only an accepted request's amount can be changed. It keeps its number and its class, and counts
-    once, where it first came, at its latest amount. Reserves move exactly as if it had asked for
-    that amount from the start.
-16. In a period of up to 1,000 requests, what any reserves are judged to earn is exactly what a
+6. Nobody is left waiting whom the planner would accept as a new request, and nobody lapses who fits
+   in what the close leaves unused.
+7. An accepted request stays accepted unless it's cancelled. A cancelled or declined one is never
+   accepted later. Only an accepted request's amount can be changed, and it keeps its class.
+8. Requests are numbered from 1, across periods, and keep their numbers, so a late cancellation
+   can't hit somebody else's booking. A call that fails changes nothing, and uses no number.
+9. In earnings, hindsight and demand, a cancelled request counts nowhere, and a changed one counts
+   once, where it first came, at its latest amount. Reserves move exactly as if the cancelled ones
+   had never been made, the changed ones had asked for those amounts from the start, and nobody had
+   been willing to wait.
+10. A reserve never falls when the demand above it reached it, never rises when it didn't, and never
+    moves past that demand. Between two classes of the same value, it rises only as far as the
+    reserve before it pushes it.
+11. Reserves move only if that pays in the periods that are remembered, by the rule in README.md. So
+    room that has been paying for a large request isn't whittled away until that request no longer
+    fits. They never stay put when it would pay to move them all as far toward the period's demand
+    as rule 10 allows, or to lower to that demand just those that are above it. The move that's made
+    pays at least as well as both.
+12. In a period of up to 1,000 requests, what any reserves are judged to earn is exactly what a
     planner with those reserves would have earned. Equal requests in a row from one class count as
     one.
-17. The size of a saved planner's memory has a limit, and every earlier saved form still loads.
-18. Reserves never stay put when it would pay to move them all as far toward the period's demand as
-    rule 6 allows, or to lower to that demand just those that are above it. The move that's made
-    pays at least as well as both.
+13. The value reported as lost is what the best choice of that period's requests would have earned,
+    less what was earned. If it's a range, the true loss is inside it.
+14. A planner that's saved is loaded as the same planner, with its numbers, list, cancellations and
+    changes. The size of its memory has a limit, and every earlier saved form still loads.
+15. No call panics or loops forever.
 
 ## Other rules
-- A request that's larger than the whole capacity is declined, even if it's willing to wait. It
-  counts neither as demand nor in hindsight, since no reserve could have made room for it.
-- A request for 0 is accepted.
+**Setting up and asking**
 - Values are whole numbers of at least 1, and the capacity times the highest has to fit in an Int.
   Two classes may have the same value, and then the one that's listed first ranks higher.
-- Demand that equals a reserve leaves it where it is.
-- Demand reaches a reserve even if it can't use it. With two valuable requests for 6 in every period
-  and a capacity of 10, a new planner holds 6, but one that starts at 10 stays at 10.
-- "Has been paying", in rule 10, means in the periods that are remembered.
-- If several levels would pay equally well, a reserve that moves takes the highest that was tried.
-  If rule 18's two moves pay more than that, and tie with each other, all go toward the demand.
-- A period with no requests is remembered like any other, so don't close one for a day off.
-- A period that's over rule 16's limit is summarized. Small requests that come together, up to 1/50
-  of the capacity in all, are evened out within each class and replayed cheapest first. A class's
-  small requests are kept until they could fill the capacity, and so are its larger ones, each
-  counted as that 1/50. In a capacity under 100, that share is one unit.
-- A planner that was saved without any past periods, in the form with `carries` and `divisor`, has
-  its reserves trusted like starting ones, unless its `divisor` is 1, as a new planner's was.
-- A planner that was saved before requests had numbers has its open period's numbered from 1.
-- Loading refuses a saved planner whose decisions don't follow from its reserves, its requests, its
-  cancellations and its changes, in the order that they came. So each change is kept until the close.
+- A request for 0 is accepted.
+- A cancelled request stays in `requests`, marked as cancelled, until the period closes.
 - A change that's wrong in several ways fails for the first of these: its number, a request that
   isn't accepted, a negative amount, and no room.
 - Once about 9.15 x 10^18 numbers have been given, the next close starts again from 1.
 - A later version may add fields with defaults to a public record, so a pattern on one needs a `..`.
-- A cancelled request stays in `requests`, marked as cancelled, until the period closes.
-- The waiting list has the highest-ranked class first, and within a class the earliest request. It's
-  gone through after each cancellation or change, and at the close with the capacity as the only
-  limit. A request that doesn't fit whole is passed over, and nothing waits into the next period.
+
+**Learning**
+- Demand reaches a reserve even if it can't use it. With two valuable requests for 6 in every period
+  and a capacity of 10, a new planner holds 6, but one that starts at 10 stays at 10.
+- If several levels would pay equally well, a reserve that moves takes the highest that was tried.
+- If the search's rounded move pays just as well as one of rule 11's two moves, it's kept. So for
+  one cheap request for 5 and two valuable ones for 6, in a capacity of 10, the planner holds 6 and
+  not 10. If the two moves pay more, and tie with each other, all reserves go toward the demand.
+- A period with no requests is remembered like any other, so don't close one for a day off.
+- A period that's over rule 12's limit is summarized. Small requests that come together, up to 1/50
+  of the capacity in all, are evened out within each class and replayed cheapest first. A class's
+  small requests are kept until they could fill the capacity, and so are its larger ones, each
+  counted as that 1/50. In a capacity under 100, that share is one unit.
+
+**Loading**
+- A planner that was saved without any past periods, in the form with `carries` and `divisor`, has
+  its reserves trusted like starting ones, unless its `divisor` is 1, as a new planner's was.
+- A planner that was saved before requests had numbers has its open period's numbered from 1.
+- Loading refuses a saved planner whose decisions don't follow from its reserves, its requests, its
+  cancellations and its changes, in the order that they came.
