@@ -1,6 +1,6 @@
 // Worked cases in which the right reserve depends on each request's amount and place.
 import json
-import latecomers { Planner }
+import latecomers { Options, Planner, Report }
 import ./demand { asks, one_if, report_of }
 
 test "the reserve follows a load that grows a little, past a few small requests" {
@@ -50,4 +50,21 @@ test "a request that comes after many from its class counts against holding room
     report = report_of(edit planner, asks(1, 50, 600) + [(1, 400)] + load)
     expect report.reserves == [0] and report.earned == 20_000
   }
+}
+
+test "requests that are cancelled, for 0 or too large don't count toward the limit of 1,000" {
+  (is_last_cancelled, reserve) = each((true, 3000), (false, 0))
+  var planner = Planner(24_000, [90, 20])
+  for at in 0..1000 { _ = planner.request(1, 10_000 - 9 * at) }
+  if is_last_cancelled { _ = planner.cancel(1000) }
+  expect report_of(edit planner, [(1, 0), (1, 24_001), (0, 3000)])
+    == Report { reserves: [reserve], earned: 479_940, lost: :exactly(210_060) }
+}
+
+test "a period with no requests takes a place in the memory, like any other" {
+  (empty_periods, reserve) = each((4, 100), (5, 0))
+  var planner = Planner(120, [100, 1], Options { steadiness: 3 })
+  expect report_of(edit planner, [(1, 120), (0, 100)]).reserves == [100]
+  for _ in 0..empty_periods { expect planner.close_period().reserves == [100] }
+  expect report_of(edit planner, [(1, 120)]).reserves == [reserve]
 }

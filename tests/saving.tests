@@ -1,7 +1,7 @@
 import json
 import latecomers { Booking, Options, Planner, Report }
 import random
-import ./demand { asks, drawn_asks, run_period }
+import ./demand { asks, drawn_asks, report_of, run_period }
 
 type Class = Int where 0 <= it <= 2
 type Amount = Int where 0 <= it <= 12
@@ -255,4 +255,17 @@ test "a period that was saved in an earlier form can have its amounts changed" {
   var planner = json.decode<Planner>(text)
   expect planner.change_amount(number, 2).is_empty()
   expect json.decode<Planner>(json.encode(planner)).room_for(1) == room
+}
+
+test "an earlier version's summary of a short period loads, and is used until it's forgotten" {
+  text = `{"capacity":1000,"values":[9000,20],"steadiness":1,"hindsight_steps":5000000,`
+    + `"reserves":[10],"is_trusted":false,"recent":[[{"class":1,"amount":990,"count":1},`
+    + `{"class":1,"amount":10,"count":1},{"class":0,"amount":10,"count":1}]],"requests":[],`
+    + `"first_number":4}`
+  var planner = json.decode<Planner>(text)
+  expect json.encode(planner) == text
+  for (reserve, earned) in [(10, 0), (0, 0), (0, 20_000)] {
+    report = report_of(edit planner, [(1, 1000)])
+    expect report.reserves == [reserve] and report.earned == earned
+  }
 }
