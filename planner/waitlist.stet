@@ -1,6 +1,6 @@
-part of latecomers
-
 // The waiting list isn't stored. It's the requests that wait, by class and then by position.
+
+part of latecomers
 
 // So that a cancellation needn't read them all, the requests are taken in blocks of this many.
 const block_size = 512

@@ -1,0 +1,96 @@
+// Remembers the period that's closing, and gathers what the search for new reserves needs.
+
+part of latecomers
+
+fn Planner.remember_period(edit self) {
+  claim identical(self, Planner { ..old self, recent: @recent })
+  claim @recent.size == min((old @recent).size + 1, nudge.span(@steadiness))
+  claim @remembers(old @recent, @requests)
+  claim @remembers_top_demand()
+
+  asks = usable_requests(@requests, @capacity)
+    .map(request => Ask { class: request.class, amount: request.amount })
+  prove asks == asks_in(@requests, @capacity)
+  prove replay.top_demand(asks) == demand_above(@requests, 0, @capacity)
+  if @recent.size == nudge.span(@steadiness) { _ = @recent.remove(0) }
+  @recent.push(replay.record(asks, @capacity, @values.size))
+}
+
+fn usable_requests(requests: [Request], capacity: Int) -> List<Request> {
+  requests.filter(request => not request.is_cancelled and 1 <= request.amount <= capacity)
+}
+
+fn Planner.next_reserves(self) -> List<Int> {
+  proved require @remembers_top_demand()
+
+  claim @evidence().misses_no_move_to_demand(result)
+  claim result.size == @reserves.size and is_nested(result, @capacity)
+  claim every i, reserve in result {
+    is_between(reserve, @reserves[i], demand_above(@requests, i, @capacity))
+  }
+
+  claim every i, reserve in result {
+    if @values[i] == @values[i + 1] { reserve <= max(@reserves[i], held_above(result, i)) }
+  }
+
+  claim if result.size > 0 and result[0] != @reserves[0] and result[0] > 0 {
+    any period in @recent { replay.has_fitting_top_request(period, result[0]) }
+  }
+
+  @evidence().next_reserves()
+}
+
+fn Planner.evidence(self) -> Evidence {
+  claim result.capacity == @capacity and result.values == @values and result.reserves == @reserves
+  claim result.recent == @recent and result.span == min(2 * @steadiness, 500)
+  claim result.is_trusted == @is_trusted and result.demands.size == @reserves.size
+  claim every i, demand in result.demands { demand == @served(i) }
+
+  Evidence {
+    capacity: @capacity,
+    values: @values,
+    reserves: @reserves,
+    demands: @demands(),
+    recent: @recent,
+    span: nudge.span(@steadiness),
+    is_trusted: @is_trusted,
+  }
+}
+
+// Returns the demand above each reserve, as far as the capacity.
+fn Planner.demands(self) -> List<Int> {
+  claim result.size == @reserves.size and is_nested(result, @capacity)
+  claim every i, demand in result { demand == @served(i) }
+
+  asked = @asked_by_class()
+  var demands = List<Int>(), total = 0
+  for i in 0..@reserves.size {
+    invariant demands.size == i
+      and total >= 0
+      and total == @served(i - 1)
+      and is_nested(demands, total)
+
+    total += min(asked[i], @capacity - total)
+    demands.push(total)
+  }
+
+  demands
+}
+
+// Adds up each class's demand, as far as the capacity. A request that's larger than the capacity
+// is left out, since no reserve could have made room for it, and so is one that's cancelled.
+fn Planner.asked_by_class(self) -> List<Int> {
+  claim result.size == @values.size
+  claim every class, total in result {
+    total >= 0 and total == min(demand_of(@requests, class, @capacity), @capacity)
+  }
+
+  var asked = List.filled(@values.size, 0)
+  for request in @requests {
+    if not request.is_cancelled and request.amount <= @capacity {
+      asked[request.class] += min(request.amount, @capacity - asked[request.class])
+    }
+  }
+
+  asked
+}
