@@ -1,3 +1,5 @@
+import ./tests/helpers { one_each, run_period }
+
 // Ten units, of which 2 are held for class 0, and 5 for classes 0 and 1 together.
 fn three_classes() -> Planner {
   Planner(10, [9, 5, 2], Options { starting_reserves: [2, 5] })
@@ -64,24 +66,21 @@ test "starting reserves have to be nested" {
   expect Planner(10, [3, 2, 1], Options { starting_reserves }) fails :reserves_not_nested
 }
 
-// Sends one request from each class, cheapest first, and closes the period.
-fn run_period(edit planner: Planner, amounts: [Int]) -> Report {
-  for class, amount in reverse amounts { _ = planner.request(class, amount) }
-  planner.close_period()
-}
-
 test "closing reports what was earned, and frees the capacity" {
   var planner = three_classes()
-  expect run_period(edit planner, [2, 3, 5]).earned == 2 * 9 + 3 * 5 + 5 * 2
+  expect run_period(edit planner, one_each([2, 3, 5])).earned == 2 * 9 + 3 * 5 + 5 * 2
   expect planner.room_for(0) == 10
   expect planner.close_period().earned == 0
 }
 
 test "declined requests count as demand, until they're forgotten" {
   var planner = Planner(120, [100, 1], Options { steadiness: 3 })
-  expect run_period(edit planner, [100, 120]).reserves == [100]
-  for _ in 0..5 { expect run_period(edit planner, [0, 120]).reserves == [100] }
-  expect run_period(edit planner, [0, 120]).reserves == [0]
+  expect run_period(edit planner, one_each([100, 120])).reserves == [100]
+  for _ in 0..5 {
+    expect run_period(edit planner, one_each([0, 120])).reserves == [100]
+  }
+
+  expect run_period(edit planner, one_each([0, 120])).reserves == [0]
 }
 
 test "starting reserves are trusted until the periods seen outweigh those that haven't been" {
@@ -89,7 +88,7 @@ test "starting reserves are trusted until the periods seen outweigh those that h
   var planner = Planner(100, [2, 1], Options { starting_reserves: [start] })
   for period in 0..=periods {
     _ = planner.request(1, 60)
-    reserves = run_period(edit planner, [demand, 40]).reserves
+    reserves = run_period(edit planner, one_each([demand, 40])).reserves
     expect reserves == [if period < periods { start } else { demand }]
   }
 }
@@ -97,16 +96,18 @@ test "starting reserves are trusted until the periods seen outweigh those that h
 test "a reserve stays where moving wouldn't pay" {
   var planner = Planner(20, [9, 5, 2], Options { starting_reserves: [0, 10], steadiness: 1 })
   amounts = each([3, 7, 10], [0, 0, 0])
-  for _ in 0..10 { expect run_period(edit planner, amounts).reserves == [0, 10] }
+  for _ in 0..10 {
+    expect run_period(edit planner, one_each(amounts)).reserves == [0, 10]
+  }
 }
 
 // Class 1 never crowds class 0 out, so a first reserve of 0 has no reason to rise.
 test "steady demand gets exactly the room that it needs" {
   (start, end) = each((0, 0), (15, 3))
   var planner = Planner(20, [9, 5, 2], Options { starting_reserves: [start, 15] })
-  for _ in 0..100 { _ = run_period(edit planner, [3, 7, 10]) }
+  for _ in 0..100 { _ = run_period(edit planner, one_each([3, 7, 10])) }
   for _ in 0..10 {
-    report = run_period(edit planner, [3, 7, 10])
+    report = run_period(edit planner, one_each([3, 7, 10]))
     expect report.reserves == [end, 10] and report.lost == :exactly(0)
   }
 }
@@ -114,17 +115,19 @@ test "steady demand gets exactly the room that it needs" {
 test "nothing is held for a class that never comes, or whose requests could never fit" {
   var planner = Planner(4, [100, 1])
   amount = each(0, 5)
-  for _ in 0..10 { expect run_period(edit planner, [amount, 4]).reserves == [0] }
+  for _ in 0..10 {
+    expect run_period(edit planner, one_each([amount, 4])).reserves == [0]
+  }
 }
 
 test "nothing is held for a class that's worth no more than the next" {
   var planner = Planner(10, [5, 5, 1])
-  expect run_period(edit planner, [4, 3, 10]).reserves == [0, 7]
+  expect run_period(edit planner, one_each([4, 3, 10])).reserves == [0, 7]
 }
 
 test "a reserve is pushed along by the one before it" {
   var planner = Planner(100, [10, 5, 5])
-  expect run_period(edit planner, [60, 0, 100]).reserves == [60, 60]
+  expect run_period(edit planner, one_each([60, 0, 100])).reserves == [60, 60]
 }
 
 test "the largest capacities and values don't overflow" {
@@ -132,22 +135,22 @@ test "the largest capacities and values don't overflow" {
   var planner = Planner(capacity, [value, 1, 1], Options { steadiness: each(1, Int.max_value()) })
   for _ in 0..3 { _ = planner.request(0, capacity) }
   expect planner.close_period().earned == capacity * value
-  expect run_period(edit planner, [capacity, capacity, capacity]).earned > 0
+  expect run_period(edit planner, one_each([capacity, capacity, capacity])).earned > 0
   expect planner.close_period().earned == 0
 }
 
 test "value is lost by holding too little, and by holding too much" {
   var open = Planner(10, [9, 2])
-  expect run_period(edit open, [4, 10]).lost == :exactly(4 * 9 - 10 * 2)
+  expect run_period(edit open, one_each([4, 10])).lost == :exactly(4 * 9 - 10 * 2)
 
   var guarded = Planner(10, [9, 2], Options { starting_reserves: [4] })
-  expect run_period(edit guarded, [0, 10]).lost == :exactly(10 * 2)
+  expect run_period(edit guarded, one_each([0, 10])).lost == :exactly(10 * 2)
 }
 
 test "nothing is lost in an empty period, or on a request that could never fit" {
   var planner = Planner(10, [9, 2])
   expect planner.close_period().lost == :exactly(0)
-  expect run_period(edit planner, [11, 3]).lost == :exactly(0)
+  expect run_period(edit planner, one_each([11, 3])).lost == :exactly(0)
 }
 
 test "an exact loss is shown as one number" {
@@ -157,7 +160,7 @@ test "an exact loss is shown as one number" {
 
 test "the loss is a range if the search is cut short" {
   var planner = Planner(10, [3, 2], Options { hindsight_steps: 0 })
-  lost = run_period(edit planner, [6, 5]).lost
+  lost = run_period(edit planner, one_each([6, 5])).lost
   expect lost == :between(8, 16)
   expect "{lost}" == "8 to 16" and lost.at_most() == 16
 }

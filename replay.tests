@@ -1,5 +1,5 @@
 import random
-import ./tests/demand { earned_with }
+import ./tests/helpers { earned_with }
 
 const values: List<Int> = [9, 5, 2]
 

@@ -1,11 +1,6 @@
 // Runs the period of a million requests that README.md mentions, and checks each of its totals.
 import latecomers { Options, Planner }
-
-data WrongAnswer { what: Text }
-
-fn check(is_right: Bool, what: Str) {
-  if not is_right { fail WrongAnswer { what } }
-}
+import ./checks { check }
 
 fn main() {
   var planner = Planner(1_000_000, [9, 5, 2], Options { starting_reserves: [100_000, 400_000] })

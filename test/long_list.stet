@@ -1,12 +1,7 @@
 // Times cancellations while a long list waits, and checks every answer.
 import json
 import latecomers { Planner }
-
-data WrongAnswer { what: Text }
-
-fn check(is_right: Bool, what: Str) {
-  if not is_right { fail WrongAnswer { what } }
-}
+import ./checks { check }
 
 // Requests for 1 fill the capacity, and half as many then wait. A tenth of the first are cancelled.
 // The first `too_large` that wait never fit, so each cancellation has to get past them.

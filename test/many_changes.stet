@@ -2,12 +2,7 @@
 // answer.
 import json
 import latecomers { Planner }
-
-data WrongAnswer { what: Text }
-
-fn check(is_right: Bool, what: Str) {
-  if not is_right { fail WrongAnswer { what } }
-}
+import ./checks { check }
 
 // Requests for 4 fill the capacity, and half as many then wait for 2. Each of the first `changed`
 // is lowered to 1, which lets one in from the list, and then raised into the unit that's left.

@@ -1,8 +1,7 @@
 // Worked cases of numbers, cancellations and the waiting list.
 import json
 import latecomers { Booking, Options, Planner, Report }
-
-fn holding_four() -> Planner { Planner(10, [90, 20], Options { starting_reserves: [4] }) }
+import ./helpers { holding_four, reload_if }
 
 test "requests are numbered across periods, and a call that fails uses no number" {
   var planner = holding_four()
@@ -48,10 +47,6 @@ test "a declined request that's cancelled counts neither in hindsight nor as dem
   expect planner.cancel(3).is_empty()
   expect planner.room_for(0) == 1
   expect planner.close_period() == Report { reserves: [0], earned: 180, lost: :exactly(0) }
-}
-
-fn reload_if(is_saved: Bool, edit planner: Planner) {
-  if is_saved { planner = json.decode<Planner>(json.encode(planner)) }
 }
 
 test "freed room goes to the list by class and then by arrival, passing over what doesn't fit" {

@@ -1,8 +1,7 @@
 // Worked cases of changing an accepted request's amount.
 import json
 import latecomers { Booking, Options, Planner, Report, Request }
-
-fn holding_four() -> Planner { Planner(10, [90, 20], Options { starting_reserves: [4] }) }
+import ./helpers { holding_four, reload_if }
 
 test "a lowered request keeps its number and frees room, and the change uses no number" {
   var planner = Planner(10, [90, 20])
@@ -113,10 +112,6 @@ test "a change to or from the largest capacity doesn't overflow" {
   }
 
   expect planner.close_period().earned == Int.max_value()
-}
-
-fn reload_if(is_saved: Bool, edit planner: Planner) {
-  if is_saved { planner = json.decode<Planner>(json.encode(planner)) }
 }
 
 test "a request that was declined before a change stays so, even if the planner is saved" {

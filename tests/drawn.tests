@@ -1,7 +1,7 @@
 // Checks that only room that pays is held, on drawn sizes, chances and values.
 import latecomers { Options, Planner }
 import random
-import ./demand { Period, asks, drawn_asks, mean_learned, mean_with, one_if, run_period, warm_up }
+import ./helpers { Period, asks, drawn_asks, mean_learned, mean_with, one_if, run_period, warm_up }
 
 test "with loads that come by chance, it earns 95% of the better of holding for them and not" {
   var rng = random.new(each(0..24)), periods = List<Period>()

@@ -1,13 +1,13 @@
 // Worked cases in which the right reserve depends on each request's amount and place.
 import json
 import latecomers { Options, Planner, Report }
-import ./demand { asks, one_if, report_of }
+import ./helpers { asks, one_if, reload_if, run_period }
 
 test "the reserve follows a load that grows a little, past a few small requests" {
   var planner = Planner(1000, [90, 20])
   for period in 1..=300 {
     load = if period == 1 { 800 } else { 805 }
-    report = report_of(edit planner, [(1, 185), (1, 15), (1, 1), (0, load)])
+    report = run_period(edit planner, [(1, 185), (1, 15), (1, 1), (0, load)])
     expect report.reserves == [load]
     if period >= 3 { expect report.earned == 76_170 }
   }
@@ -16,7 +16,7 @@ test "the reserve follows a load that grows a little, past a few small requests"
 test "room is held for a small request that other small ones crowd out" {
   var planner = Planner(1000, [9000, 20])
   for period in 1..=300 {
-    report = report_of(edit planner, [(1, 985), (1, 15), (1, 1), (0, 5)])
+    report = run_period(edit planner, [(1, 985), (1, 15), (1, 1), (0, 5)])
     expect report.reserves == [5]
     if period >= 2 { expect report.earned == 64_720 }
   }
@@ -25,8 +25,8 @@ test "room is held for a small request that other small ones crowd out" {
 test "no room is held for a small request that comes in time" {
   var planner = Planner(1000, [9000, 20])
   for _ in 0..150 {
-    odd = report_of(edit planner, [(1, 990), (0, 10), (1, 10)])
-    even = report_of(edit planner, [(1, 1000)])
+    odd = run_period(edit planner, [(1, 990), (0, 10), (1, 10)])
+    even = run_period(edit planner, [(1, 1000)])
     for report in [odd, even] { expect report.reserves == [0] and report.lost == :exactly(0) }
   }
 }
@@ -36,10 +36,10 @@ test "room is held against a request that comes after many from its class" {
   is_reloaded = each(false, true)
   var planner = Planner(10, [90, 20])
   for period in 1..=120 {
-    report = report_of(edit planner, requests)
+    report = run_period(edit planner, requests)
     expect report.reserves == [4]
     if period >= 2 { expect report.earned == 480 }
-    if is_reloaded { planner = json.decode<Planner>(json.encode(planner)) }
+    reload_if(is_reloaded, edit planner)
   }
 }
 
@@ -47,7 +47,7 @@ test "a request that comes after many from its class counts against holding room
   var planner = Planner(1000, [90, 20])
   for period in 1..=720 {
     load = asks(0, one_if(period % 6 == 0), 1000)
-    report = report_of(edit planner, asks(1, 50, 600) + [(1, 400)] + load)
+    report = run_period(edit planner, asks(1, 50, 600) + [(1, 400)] + load)
     expect report.reserves == [0] and report.earned == 20_000
   }
 }
@@ -57,14 +57,14 @@ test "requests that are cancelled, for 0 or too large don't count toward the lim
   var planner = Planner(24_000, [90, 20])
   for at in 0..1000 { _ = planner.request(1, 10_000 - 9 * at) }
   if is_last_cancelled { _ = planner.cancel(1000) }
-  expect report_of(edit planner, [(1, 0), (1, 24_001), (0, 3000)])
+  expect run_period(edit planner, [(1, 0), (1, 24_001), (0, 3000)])
     == Report { reserves: [reserve], earned: 479_940, lost: :exactly(210_060) }
 }
 
 test "a period with no requests takes a place in the memory, like any other" {
   (empty_periods, reserve) = each((4, 100), (5, 0))
   var planner = Planner(120, [100, 1], Options { steadiness: 3 })
-  expect report_of(edit planner, [(1, 120), (0, 100)]).reserves == [100]
+  expect run_period(edit planner, [(1, 120), (0, 100)]).reserves == [100]
   for _ in 0..empty_periods { expect planner.close_period().reserves == [100] }
-  expect report_of(edit planner, [(1, 120)]).reserves == [reserve]
+  expect run_period(edit planner, [(1, 120)]).reserves == [reserve]
 }

@@ -1,6 +1,7 @@
 // Checks that the reserves that are learned are good ones, which no claim says.
 import latecomers { Options, Planner }
 import random
+import ./helpers { in_units, run_period }
 
 // Each class's demand is uniform in its range, and comes in single units, cheapest first.
 fn draw_demand(edit rng: random.Rng, ranges: [(Int, Int)]) -> List<Int> {
@@ -9,15 +10,8 @@ fn draw_demand(edit rng: random.Rng, ranges: [(Int, Int)]) -> List<Int> {
   demand
 }
 
-fn serve(edit planner: Planner, demand: [Int]) -> Int {
-  for class, units in reverse demand {
-    for _ in 0..units { _ = planner.request(class, 1) }
-  }
-
-  planner.close_period().earned
-}
-
-fn earned_with(reserves: [Int], capacity: Int, values: [Int], demand: [Int]) -> Int {
+// What fixed reserves earn from such demand, worked out without a planner.
+fn earned_from_units(reserves: [Int], capacity: Int, values: [Int], demand: [Int]) -> Int {
   var left = capacity, earned = 0
   for class, units in reverse demand {
     sold = min(units, left - if class == 0 { 0 } else { reserves[class - 1] })
@@ -34,7 +28,7 @@ test "with two classes, the reserve settles around the best one" {
   lower_value = each(2, 5, 8)
   var rng = random.new(1), planner = Planner(60, [10, lower_value]), total = 0
   for period in 0..1100 {
-    _ = serve(edit planner, draw_demand(edit rng, [(1, 50), (60, 60)]))
+    _ = run_period(edit planner, in_units(draw_demand(edit rng, [(1, 50), (60, 60)])))
     if period >= 100 { total += planner.reserves[0] }
   }
 
@@ -47,28 +41,28 @@ test "with three classes, it earns 98% of what the best fixed reserves would hav
   var periods = List<List<Int>>(), earned = 0
   for _ in 0..600 {
     demand = draw_demand(edit rng, [(0, 8), (2, 14), (10, 30)])
-    earned += serve(edit planner, demand)
+    earned += run_period(edit planner, in_units(demand)).earned
     periods.push(demand)
   }
 
   for outer in 0..=24 {
     for inner in 0..=outer {
       expect earned * 100
-        >= 98 * periods.sum(demand => earned_with([inner, outer], 24, values, demand))
+        >= 98 * periods.sum(demand => earned_from_units([inner, outer], 24, values, demand))
     }
   }
 }
 
 test "a very valuable class that never comes doesn't slow the others" {
   var planner = Planner(50, [1_000_000, 10, 5])
-  for _ in 0..3 { _ = serve(edit planner, [0, 20, 50]) }
+  for _ in 0..3 { _ = run_period(edit planner, in_units([0, 20, 50])) }
   expect planner.reserves == [0, 20]
 }
 
 test "a class isn't turned away for one of the same value, even below a much better class" {
   var planner = Planner(100, [90, 20, 20])
   for period in 0..200 {
-    _ = serve(edit planner, [30, if period % 3 == 0 { 0 } else { 70 }, 100])
+    _ = run_period(edit planner, in_units([30, if period % 3 == 0 { 0 } else { 70 }, 100]))
   }
 
   expect planner.reserves == [30, 30]
@@ -76,10 +70,10 @@ test "a class isn't turned away for one of the same value, even below a much bet
 
 test "it follows a change in demand, however long it has been settled" {
   var planner = Planner(50, [2, 1])
-  for _ in 0..500 { _ = serve(edit planner, [10, 50]) }
-  for _ in 0..40 { _ = serve(edit planner, [30, 50]) }
+  for _ in 0..500 { _ = run_period(edit planner, in_units([10, 50])) }
+  for _ in 0..40 { _ = run_period(edit planner, in_units([30, 50])) }
   expect planner.reserves == [30]
-  for _ in 0..60 { _ = serve(edit planner, [0, 50]) }
+  for _ in 0..60 { _ = run_period(edit planner, in_units([0, 50])) }
   expect planner.reserves == [0]
 }
 
@@ -88,9 +82,9 @@ test "a lower steadiness follows a change sooner, up or down" {
   var last_wait = 0
   for steadiness in [1, 5, 20, 50, 100, 250] {
     var planner = Planner(50, [2, 1], Options { steadiness }), wait = 0
-    for _ in 0..500 { _ = serve(edit planner, [before, 50]) }
+    for _ in 0..500 { _ = run_period(edit planner, in_units([before, 50])) }
     while planner.reserves != [after] {
-      _ = serve(edit planner, [after, 50])
+      _ = run_period(edit planner, in_units([after, 50]))
       wait += 1
       expect wait <= 2 * steadiness
     }
@@ -106,7 +100,7 @@ test "a higher steadiness wanders less" {
     var rng = random.new(6), planner = Planner(30, [2, 1], Options { steadiness }), distance = 0
     for period in 0..800 {
       before = planner.reserves[0]
-      _ = serve(edit planner, draw_demand(edit rng, [(0, 30), (30, 30)]))
+      _ = run_period(edit planner, in_units(draw_demand(edit rng, [(0, 30), (30, 30)])))
       if period >= 300 { distance += (planner.reserves[0] - before).abs() }
     }
 

@@ -2,7 +2,7 @@
 // in full, and replays them through real planners.
 import latecomers { Options, Planner, Report }
 import random
-import ./demand { Period, asks, drawn_asks, earned_with, report_of, run_period }
+import ./helpers { Period, asks, drawn_asks, earned_with, run_period }
 
 // With no more units than the rule has steps, every level is tried.
 const capacity = 16
@@ -182,16 +182,16 @@ test "any reserve rises, and is rounded down to whole requests, however many com
 // In the second period, only lowering, to [0, 0, 9], would have paid just as well.
 test "if the two moves of all the reserves pay the same, they all go toward the demand" {
   var planner = Planner(10, [90, 70, 50, 20], Options { steadiness: 1 })
-  expect report_of(edit planner, [(3, 2), (1, 5), (0, 4)])
+  expect run_period(edit planner, [(3, 2), (1, 5), (0, 4)])
     == Report { reserves: [4, 9, 9], earned: 390, lost: :exactly(320) }
-  expect report_of(edit planner, [(3, 5), (2, 10)])
+  expect run_period(edit planner, [(3, 5), (2, 10)])
     == Report { reserves: [0, 0, 10], earned: 0, lost: :exactly(500) }
 }
 
 test "a starting reserve stays while the demand reaches it, even if that demand can't use it all" {
   var planner = Planner(10, [90, 20], Options { starting_reserves: [10] })
   for _ in 0..200 {
-    expect report_of(edit planner, asks(1, 10, 1) + asks(0, 2, 6))
+    expect run_period(edit planner, asks(1, 10, 1) + asks(0, 2, 6))
       == Report { reserves: [10], earned: 540, lost: :exactly(80) }
   }
 }

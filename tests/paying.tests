@@ -1,7 +1,7 @@
 // Worked cases of holding only room that pays.
 import latecomers { Options, Planner }
 import random
-import ./demand { Period, asks, drawn_asks, mean_learned, mean_with, one_if, run_period }
+import ./helpers { Period, asks, drawn_asks, mean_learned, mean_with, one_if, run_period }
 
 // Cheap requests could fill each period, and the loads come in turn, one in every `gap` periods
 // from period `first` on.

@@ -1,7 +1,7 @@
 import json
 import latecomers { Booking, Options, Planner, Report }
 import random
-import ./demand { asks, drawn_asks, report_of, run_period }
+import ./helpers { asks, drawn_asks, run_period }
 
 type Class = Int where 0 <= it <= 2
 type Amount = Int where 0 <= it <= 12
@@ -106,7 +106,7 @@ test "a planner that's saved every period learns the same, long after its memory
       + drawn_asks(edit rng, 1, 3, 1, 300)
       + drawn_asks(edit rng, 0, 1, 0, 600)
     loaded = json.decode<Planner>(json.encode(loaded))
-    expect run_period(edit loaded, period) == run_period(edit kept, period)
+    expect run_period(edit loaded, period).earned == run_period(edit kept, period).earned
     expect loaded.reserves == kept.reserves
   }
 }
@@ -265,7 +265,7 @@ test "an earlier version's summary of a short period loads, and is used until it
   var planner = json.decode<Planner>(text)
   expect json.encode(planner) == text
   for (reserve, earned) in [(10, 0), (0, 0), (0, 20_000)] {
-    report = report_of(edit planner, [(1, 1000)])
+    report = run_period(edit planner, [(1, 1000)])
     expect report.reserves == [reserve] and report.earned == earned
   }
 }

@@ -1,12 +1,12 @@
 // Worked cases in which no reserve can gain by moving, unless others move with it.
 import latecomers { Options, Planner }
 import random
-import ./demand { Period, drawn_asks, earned_with, report_of, run_period }
+import ./helpers { Period, drawn_asks, earned_with, run_period }
 
 // Gives the planner the same requests in periods `first` to 300.
 fn expect_to_settle(edit planner: Planner, requests: Period, first: Int, by: Int, earned: Int) {
   for period in first..=300 {
-    report = report_of(edit planner, requests)
+    report = run_period(edit planner, requests)
     if period >= by {
       expect report.earned == earned and report.lost == :exactly(0)
     }
@@ -15,7 +15,7 @@ fn expect_to_settle(edit planner: Planner, requests: Period, first: Int, by: Int
 
 test "two reserves fall once the demand above them has gone" {
   var planner = Planner(10, [90, 50, 20])
-  expect report_of(edit planner, [(2, 4), (1, 5), (0, 5)]).reserves == [5, 10]
+  expect run_period(edit planner, [(2, 4), (1, 5), (0, 5)]).reserves == [5, 10]
   expect_to_settle(edit planner, [(2, 7)], first: 2, by: 20, earned: 140)
 }
 
@@ -34,7 +34,7 @@ test "one reserve falls as the next rises, to let the middle class in" {
 
 test "starting reserves that shut everybody out are trusted at first, and then fall" {
   var planner = Planner(10, [90, 50, 20], Options { starting_reserves: [5, 8] })
-  expect report_of(edit planner, [(2, 8)]).reserves == [5, 8]
+  expect run_period(edit planner, [(2, 8)]).reserves == [5, 8]
   expect_to_settle(edit planner, [(2, 8)], first: 2, by: 101, earned: 160)
 }
 
@@ -50,7 +50,7 @@ test "full loads are taken again after a peak season" {
       requests += drawn_asks(edit rng, 0, express, 1000, 5000)
     }
 
-    report = report_of(edit planner, requests)
+    report = run_period(edit planner, requests)
     if period >= 161 {
       earned += report.earned
       holding_nothing += earned_with([0, 0], 24_000, planner.values, requests)

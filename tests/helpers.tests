@@ -1,4 +1,5 @@
-// Helpers for tests that run a planner through many periods.
+// Helpers that several files of tests share. There are no tests here.
+import json
 import latecomers { Options, Planner, Report }
 import random
 
@@ -8,6 +9,13 @@ pub type Period = List<(Int, Int)>
 // The periods that a planner gets to learn in, before what it earns is counted.
 pub const warm_up = 120
 
+// Ten units, of which 4 are held for class 0.
+pub fn holding_four() -> Planner { Planner(10, [90, 20], Options { starting_reserves: [4] }) }
+
+pub fn reload_if(is_saved: Bool, edit planner: Planner) {
+  if is_saved { planner = json.decode<Planner>(json.encode(planner)) }
+}
+
 pub fn asks(class: Int, count: Int, amount: Int) -> Period { List.filled(count, (class, amount)) }
 
 pub fn drawn_asks(edit rng: random.Rng, class: Int, count: Int, low: Int, high: Int) -> Period {
@@ -16,30 +24,42 @@ pub fn drawn_asks(edit rng: random.Rng, class: Int, count: Int, low: Int, high: 
   period
 }
 
+// One request from each class, cheapest first.
+pub fn one_each(amounts: [Int]) -> Period {
+  var period = Period()
+  for class, amount in reverse amounts { period.push((class, amount)) }
+  period
+}
+
+// Each class's demand in requests for 1, cheapest first.
+pub fn in_units(demand: [Int]) -> Period {
+  var period = Period()
+  for class, units in reverse demand { period += asks(class, units, 1) }
+  period
+}
+
 pub fn one_if(comes: Bool) -> Int {
   if comes { 1 } else { 0 }
 }
 
-pub fn report_of(edit planner: Planner, period: Period) -> Report {
+// Makes the period's requests, and closes it.
+pub fn run_period(edit planner: Planner, period: Period) -> Report {
   for (class, amount) in period { _ = planner.request(class, amount) }
   planner.close_period()
-}
-
-pub fn run_period(edit planner: Planner, period: Period) -> Int {
-  report_of(edit planner, period).earned
 }
 
 // The mean that a new planner earns after the warm-up.
 pub fn mean_learned(capacity: Int, values: [Int], periods: [Period]) -> Int {
   var planner = Planner(capacity, values), total = 0
   for at, period in periods {
-    earned = run_period(edit planner, period)
+    earned = run_period(edit planner, period).earned
     if at >= warm_up { total += earned }
   }
 
   total / (periods.size - warm_up)
 }
 
+// What a planner with these reserves earns in the period.
 pub fn earned_with(reserves: [Int], capacity: Int, values: [Int], period: Period) -> Int {
   var planner = Planner(capacity, values, Options { starting_reserves: copy reserves }), earned = 0
   for (class, amount) in period {
