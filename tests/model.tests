@@ -196,24 +196,19 @@ test "the planner agrees with the model" (capacity: Amount, gaps: [Gap; 4], step
   for step in steps + [Step.close] { check_step(edit planner, edit model, step) }
 }
 
-test "it agrees with the model in busy periods, where room is held and many wait and cancel" {
-  var rng = random.new(each(0..40))
+// Runs six periods of this many calls, each drawn and checked by `check_call`.
+fn check_busy_periods(
+  seed: Int,
+  calls: Int,
+  check_call: fn(edit Planner, edit Model, edit random.Rng),
+) {
+  var rng = random.new(seed)
   starting_reserves = [rng.below(30), rng.below(30), rng.below(30)].sorted()
   var planner = Planner(40, [30, 9, 9, 2], Options { starting_reserves, steadiness: 1 })
   var model = Model { plain: planner }
   for _ in 0..6 {
-    for _ in 0..50 {
-      match rng.below(10) {
-        0 => check_step(edit planner, edit model, :reload)
-        1..=3 => check_cancel(
-          edit planner,
-          edit model,
-          model.last_number + 1 - rng.below(model.period.size + 3),
-        )
-        else =>
-          check_request(edit planner, edit model, rng.below(4), rng.below(15), rng.below(4) > 0)
-      }
-
+    for _ in 0..calls {
+      check_call(edit planner, edit model, edit rng)
       check_standing(planner, model)
     }
 
@@ -221,29 +216,37 @@ test "it agrees with the model in busy periods, where room is held and many wait
   }
 }
 
-test "it agrees with the model in busy periods where many amounts are changed too" {
-  var rng = random.new(each(0..40))
-  starting_reserves = [rng.below(30), rng.below(30), rng.below(30)].sorted()
-  var planner = Planner(40, [30, 9, 9, 2], Options { starting_reserves, steadiness: 1 })
-  var model = Model { plain: planner }
-  for _ in 0..6 {
-    for _ in 0..70 {
-      any_number = model.last_number + 1 - rng.below(model.period.size + 3)
-      accepted_number = rng.choice(model.with_status(:accepted))?.number else any_number
-      number = if rng.below(4) == 0 { any_number } else { accepted_number }
-      match rng.below(10) {
-        0 => check_step(edit planner, edit model, :reload)
-        1 => check_cancel(edit planner, edit model, number)
-        2..=5 => check_change(edit planner, edit model, number, rng.between(-1, 15))
-        else =>
-          check_request(edit planner, edit model, rng.below(4), rng.below(15), rng.below(4) > 0)
-      }
+// A number of the open period, or one that's just outside it.
+fn Model.drawn_number(self, edit rng: random.Rng) -> Int {
+  @last_number + 1 - rng.below(@period.size + 3)
+}
 
-      check_standing(planner, model)
+fn check_drawn_request(edit planner: Planner, edit model: Model, edit rng: random.Rng) {
+  check_request(edit planner, edit model, rng.below(4), rng.below(15), rng.below(4) > 0)
+}
+
+test "the planner agrees with the model in busy periods, where many wait and cancel" {
+  check_busy_periods(each(0..40), 50, (edit planner, edit model, edit rng) => {
+    match rng.below(10) {
+      0 => check_step(edit planner, edit model, :reload)
+      1..=3 => check_cancel(edit planner, edit model, model.drawn_number(edit rng))
+      else => check_drawn_request(edit planner, edit model, edit rng)
     }
+  })
+}
 
-    check_close(edit planner, edit model)
-  }
+test "the planner agrees with the model in busy periods, where many amounts are changed" {
+  check_busy_periods(each(0..40), 70, (edit planner, edit model, edit rng) => {
+    any_number = model.drawn_number(edit rng)
+    accepted_number = rng.choice(model.with_status(:accepted))?.number else any_number
+    number = if rng.below(4) == 0 { any_number } else { accepted_number }
+    match rng.below(10) {
+      0 => check_step(edit planner, edit model, :reload)
+      1 => check_cancel(edit planner, edit model, number)
+      2..=5 => check_change(edit planner, edit model, number, rng.between(-1, 15))
+      else => check_drawn_request(edit planner, edit model, edit rng)
+    }
+  })
 }
 
 // Generated periods are short, so this one is written out. The best requests come last.

@@ -40,19 +40,31 @@ fn Model.is_whole(self, level: Int) -> Bool {
   })
 }
 
-// Runs a drawn planner, and calls `check` with the reserves before and after each close.
-fn each_close(seed: Int, classes: Int, check: fn(Model, [Int], [Int])) {
-  var rng = random.new(seed), values: List<Int> = [rng.between(1, 9)], start = List<Int>()
+// Draws a new planner and its model. Each value is above the next by a drawn gap of at least
+// `least_gap`. A gap of 0 or less makes a tie.
+fn drawn_planner(
+  edit rng: random.Rng,
+  classes: Int,
+  least_gap: Int,
+  max_steadiness: Int,
+) -> (Planner, Model) {
+  var values: List<Int> = [rng.between(1, 9)], start = List<Int>()
   for _ in 1..classes {
-    values.insert(0, values[0] + rng.between(1, 20))
+    values.insert(0, values[0] + max(rng.between(least_gap, 20), 0))
     start.push(rng.between(0, capacity))
   }
 
-  steadiness = rng.between(1, 6)
+  steadiness = rng.between(1, max_steadiness)
   is_trusted = rng.below(2) == 0
   starting_reserves = if is_trusted { some(start.sorted()) } else { none }
-  var planner = Planner(capacity, values, Options { steadiness, starting_reserves })
-  var model = Model { values, span: 2 * steadiness, is_trusted }
+  planner = Planner(capacity, values, Options { steadiness, starting_reserves })
+  (planner, Model { values, span: 2 * steadiness, is_trusted })
+}
+
+// Runs a drawn planner, and calls `check` with the reserves before and after each close.
+fn each_close(seed: Int, classes: Int, check: fn(Model, [Int], [Int])) {
+  var rng = random.new(seed)
+  var (planner, model) = drawn_planner(edit rng, classes, least_gap: 1, max_steadiness: 6)
   for _ in 0..30 {
     var period = Period()
     for class in reverse 0..classes {
@@ -119,19 +131,11 @@ fn drawn_season(edit rng: random.Rng, classes: Int) -> Period {
 }
 
 test "as seasons change, any number of reserves do at least as well as by following the demand" {
-  var rng = random.new(each(0..80)), values: List<Int> = [rng.between(1, 9)], start = List<Int>()
-  for _ in 1..each(2, 3, 4, 7) {
-    values.insert(0, values[0] + max(rng.between(-4, 20), 0))
-    start.push(rng.between(0, capacity))
-  }
-
-  steadiness = rng.between(1, 3)
-  is_trusted = rng.below(2) == 0
-  starting_reserves = if is_trusted { some(start.sorted()) } else { none }
-  var planner = Planner(capacity, values, Options { steadiness, starting_reserves })
-  var model = Model { values, span: 2 * steadiness, is_trusted }, period = Period()
+  var rng = random.new(each(0..80)), period = Period()
+  classes = each(2, 3, 4, 7)
+  var (planner, model) = drawn_planner(edit rng, classes, least_gap: -4, max_steadiness: 3)
   for at in 0..30 {
-    if at == 0 or rng.below(5) == 0 { period = drawn_season(edit rng, values.size) }
+    if at == 0 or rng.below(5) == 0 { period = drawn_season(edit rng, classes) }
     before = copy planner.reserves
     _ = run_period(edit planner, period)
     model.newest_first.insert(0, period)
