@@ -1,9 +1,5 @@
-import ./tests/helpers { one_each, run_period }
-
-// Ten units, of which 2 are held for class 0, and 5 for classes 0 and 1 together.
-fn three_classes() -> Planner {
-  Planner(10, [9, 5, 2], Options { starting_reserves: [2, 5] })
-}
+// How requests are decided, and what a close reports. AGENTS.md says where the other tests are.
+import ./tests/helpers { one_each, run_period, three_classes }
 
 test "cheap requests leave room for latecomers" {
   var planner = three_classes()
@@ -43,91 +39,11 @@ test "an amount of 0 always fits, and the largest amount doesn't overflow" {
   expect planner.request(0, Int.max_value()) == :declined(:full)
 }
 
-test "a malformed request isn't recorded" {
-  var planner = three_classes()
-  expect planner.request(each(-1, 3), 1) fails :unknown_class
-  expect planner.request(0, -1) fails :negative_amount
-  expect planner.requests.is_empty()
-}
-
-test "a bad setup is refused" {
-  expect Planner(-1, [1]) fails :negative_capacity
-  expect Planner(10, []) fails :no_classes
-  expect Planner(10, [3, 0]) fails :value_not_positive
-  expect Planner(10, [3, 1, 2]) fails :values_not_ranked
-  expect Planner(1 << 62, [2, 1]) fails :total_value_too_large
-  expect Planner(10, [3, 2, 1], Options { starting_reserves: [1] }) fails :wrong_reserve_count
-  expect Planner(10, [2, 1], Options { steadiness: 0 }) fails :steadiness_not_positive
-  expect Planner(10, [2, 1], Options { hindsight_steps: -1 }) fails :negative_hindsight_steps
-}
-
-test "starting reserves have to be nested" {
-  starting_reserves: List<Int> = each([5, 4], [-1, 4], [4, 11])
-  expect Planner(10, [3, 2, 1], Options { starting_reserves }) fails :reserves_not_nested
-}
-
 test "closing reports what was earned, and frees the capacity" {
   var planner = three_classes()
   expect run_period(edit planner, one_each([2, 3, 5])).earned == 2 * 9 + 3 * 5 + 5 * 2
   expect planner.room_for(0) == 10
   expect planner.close_period().earned == 0
-}
-
-test "declined requests count as demand, until they're forgotten" {
-  var planner = Planner(120, [100, 1], Options { steadiness: 3 })
-  expect run_period(edit planner, one_each([100, 120])).reserves == [100]
-  for _ in 0..5 {
-    expect run_period(edit planner, one_each([0, 120])).reserves == [100]
-  }
-
-  expect run_period(edit planner, one_each([0, 120])).reserves == [0]
-}
-
-test "starting reserves are trusted until the periods seen outweigh those that haven't been" {
-  (start, demand, periods) = each((40, 0, 42), (0, 40, 29))
-  var planner = Planner(100, [2, 1], Options { starting_reserves: [start] })
-  for period in 0..=periods {
-    _ = planner.request(1, 60)
-    reserves = run_period(edit planner, one_each([demand, 40])).reserves
-    expect reserves == [if period < periods { start } else { demand }]
-  }
-}
-
-test "a reserve stays where moving wouldn't pay" {
-  var planner = Planner(20, [9, 5, 2], Options { starting_reserves: [0, 10], steadiness: 1 })
-  amounts = each([3, 7, 10], [0, 0, 0])
-  for _ in 0..10 {
-    expect run_period(edit planner, one_each(amounts)).reserves == [0, 10]
-  }
-}
-
-// Class 1 never crowds class 0 out, so a first reserve of 0 has no reason to rise.
-test "steady demand gets exactly the room that it needs" {
-  (start, end) = each((0, 0), (15, 3))
-  var planner = Planner(20, [9, 5, 2], Options { starting_reserves: [start, 15] })
-  for _ in 0..100 { _ = run_period(edit planner, one_each([3, 7, 10])) }
-  for _ in 0..10 {
-    report = run_period(edit planner, one_each([3, 7, 10]))
-    expect report.reserves == [end, 10] and report.lost == :exactly(0)
-  }
-}
-
-test "nothing is held for a class that never comes, or whose requests could never fit" {
-  var planner = Planner(4, [100, 1])
-  amount = each(0, 5)
-  for _ in 0..10 {
-    expect run_period(edit planner, one_each([amount, 4])).reserves == [0]
-  }
-}
-
-test "nothing is held for a class that's worth no more than the next" {
-  var planner = Planner(10, [5, 5, 1])
-  expect run_period(edit planner, one_each([4, 3, 10])).reserves == [0, 7]
-}
-
-test "a reserve is pushed along by the one before it" {
-  var planner = Planner(100, [10, 5, 5])
-  expect run_period(edit planner, one_each([60, 0, 100])).reserves == [60, 60]
 }
 
 test "the largest capacities and values don't overflow" {

@@ -1,5 +1,39 @@
-// Which error a call fails with when several things are wrong, and the text that it's shown as.
+// The errors of a bad setup or request, which error comes first, and how each is shown.
 import latecomers { Options, Planner }
+import ./helpers { three_classes }
+
+test "a bad setup is refused" {
+  expect Planner(-1, [1]) fails :negative_capacity
+  expect Planner(10, []) fails :no_classes
+  expect Planner(10, [3, 0]) fails :value_not_positive
+  expect Planner(10, [3, 1, 2]) fails :values_not_ranked
+  expect Planner(1 << 62, [2, 1]) fails :total_value_too_large
+  expect Planner(10, [3, 2, 1], Options { starting_reserves: [1] }) fails :wrong_reserve_count
+  expect Planner(10, [2, 1], Options { steadiness: 0 }) fails :steadiness_not_positive
+  expect Planner(10, [2, 1], Options { hindsight_steps: -1 }) fails :negative_hindsight_steps
+}
+
+test "starting reserves have to be nested" {
+  starting_reserves: List<Int> = each([5, 4], [-1, 4], [4, 11])
+  expect Planner(10, [3, 2, 1], Options { starting_reserves }) fails :reserves_not_nested
+}
+
+test "a setup fails for its capacity first, and for a value below 1 before the values' order" {
+  expect Planner(-1, []) fails :negative_capacity
+  expect Planner(10, [0, 3]) fails :value_not_positive
+}
+
+test "a malformed request isn't recorded" {
+  var planner = three_classes()
+  expect planner.request(each(-1, 3), 1) fails :unknown_class
+  expect planner.request(0, -1) fails :negative_amount
+  expect planner.requests.is_empty()
+}
+
+test "a request fails for its class before its amount" {
+  var planner = Planner(10, [90, 20])
+  expect planner.request(7, -1) fails :unknown_class
+}
 
 test "a change fails for its number first, and then for a request that isn't accepted" {
   var planner = Planner(10, [90, 20])
@@ -10,16 +44,6 @@ test "a change fails for its number first, and then for a request that isn't acc
   expect planner.change_amount(1, -1) fails :period_closed
   expect planner.change_amount(3, each(-1, 11)) fails :not_accepted
   expect planner.change_amount(4, -1) fails :never_given
-}
-
-test "a request fails for its class before its amount" {
-  var planner = Planner(10, [90, 20])
-  expect planner.request(7, -1) fails :unknown_class
-}
-
-test "a setup fails for its capacity first, and for a value below 1 before the values' order" {
-  expect Planner(-1, []) fails :negative_capacity
-  expect Planner(10, [0, 3]) fails :value_not_positive
 }
 
 test "each kind of error is shown in words" {

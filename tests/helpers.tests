@@ -12,6 +12,11 @@ pub const warm_up = 120
 // Ten units, of which 4 are held for class 0.
 pub fn holding_four() -> Planner { Planner(10, [90, 20], Options { starting_reserves: [4] }) }
 
+// Ten units, of which 2 are held for class 0, and 5 for classes 0 and 1 together.
+pub fn three_classes() -> Planner {
+  Planner(10, [9, 5, 2], Options { starting_reserves: [2, 5] })
+}
+
 pub fn reload_if(is_saved: Bool, edit planner: Planner) {
   if is_saved { planner = json.decode<Planner>(json.encode(planner)) }
 }
@@ -29,6 +34,13 @@ pub fn one_each(amounts: [Int]) -> Period {
   var period = Period()
   for class, amount in reverse amounts { period.push((class, amount)) }
   period
+}
+
+// Each class's demand is uniform in its range.
+pub fn draw_demand(edit rng: random.Rng, ranges: [(Int, Int)]) -> List<Int> {
+  var demand = List<Int>()
+  for (low, high) in ranges { demand.push(rng.between(low, high)) }
+  demand
 }
 
 // Each class's demand in requests for 1, cheapest first.

@@ -1,8 +1,8 @@
 // Checks when reserves move, against a slow model of the rule in README.md. It keeps every period
 // in full, and replays them through real planners.
-import latecomers { Options, Planner, Report }
+import latecomers { Options, Planner }
 import random
-import ./helpers { Period, asks, drawn_asks, earned_with, run_period }
+import ../helpers { Period, drawn_asks, earned_with, run_period }
 
 // With no more units than the rule has steps, every level is tried.
 const capacity = 16
@@ -143,59 +143,5 @@ test "as seasons change, any number of reserves do at least as well as by follow
     gain = model.gain(before, planner.reserves)
     expect planner.reserves == before or gain > 0
     for plan in model.moves_to_demand(before) { expect gain >= model.gain(before, plan) }
-  }
-}
-
-// Lowering the first reserve alone frees nothing for class 2, and the second can't go below it.
-test "reserves fall together when neither would gain by falling alone" {
-  var planner = Planner(100, [90, 50, 20], Options { starting_reserves: [80, 90] })
-  for at in 0..120 {
-    load = asks(0, if at % 10 == 0 { 1 } else { 0 }, 80)
-    _ = run_period(edit planner, asks(2, 100, 1) + asks(1, 10, 1) + load)
-  }
-
-  expect planner.reserves == [0, 10]
-}
-
-test "a level that's rounded down is kept, if going all the way to the demand pays no more" {
-  var planner = Planner(10, [90, 20])
-  _ = run_period(edit planner, [(1, 5), (0, 6), (0, 6)])
-  expect planner.reserves == [6]
-}
-
-test "the third reserve rises" {
-  var planner = Planner(10, [90, 80, 70, 20])
-  _ = run_period(edit planner, [(3, 5), (3, 4), (2, 4)])
-  expect planner.reserves == [0, 0, 4]
-}
-
-test "the second reserve is rounded down to whole requests" {
-  var planner = Planner(1000, [90, 80, 20])
-  _ = run_period(edit planner, asks(2, 1000, 1) + asks(1, 2, 600))
-  expect planner.reserves == [0, 600]
-}
-
-// The reserves after the loads' own are pushed along by it.
-test "any reserve rises, and is rounded down to whole requests, however many come before it" {
-  class = each(0..6)
-  var planner = Planner(1000, [90, 88, 86, 84, 82, 80, 20])
-  _ = run_period(edit planner, asks(6, 1000, 1) + asks(class, 2, 600))
-  expect planner.reserves == List.filled(class, 0) + List.filled(6 - class, 600)
-}
-
-// In the second period, only lowering, to [0, 0, 9], would have paid just as well.
-test "if the two moves of all the reserves pay the same, they all go toward the demand" {
-  var planner = Planner(10, [90, 70, 50, 20], Options { steadiness: 1 })
-  expect run_period(edit planner, [(3, 2), (1, 5), (0, 4)])
-    == Report { reserves: [4, 9, 9], earned: 390, lost: :exactly(320) }
-  expect run_period(edit planner, [(3, 5), (2, 10)])
-    == Report { reserves: [0, 0, 10], earned: 0, lost: :exactly(500) }
-}
-
-test "a starting reserve stays while the demand reaches it, even if that demand can't use it all" {
-  var planner = Planner(10, [90, 20], Options { starting_reserves: [10] })
-  for _ in 0..200 {
-    expect run_period(edit planner, asks(1, 10, 1) + asks(0, 2, 6))
-      == Report { reserves: [10], earned: 540, lost: :exactly(80) }
   }
 }

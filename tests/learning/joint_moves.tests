@@ -1,7 +1,7 @@
-// Worked cases in which no reserve can gain by moving, unless others move with it.
-import latecomers { Options, Planner }
+// Cases in which no reserve can gain by moving, unless others move with it.
+import latecomers { Options, Planner, Report }
 import random
-import ./helpers { Period, drawn_asks, earned_with, run_period }
+import ../helpers { Period, asks, drawn_asks, earned_with, run_period }
 
 // Gives the planner the same requests in periods `first` to 300.
 fn expect_to_settle(edit planner: Planner, requests: Period, first: Int, by: Int, earned: Int) {
@@ -11,6 +11,26 @@ fn expect_to_settle(edit planner: Planner, requests: Period, first: Int, by: Int
       expect report.earned == earned and report.lost == :exactly(0)
     }
   }
+}
+
+// Lowering the first reserve alone frees nothing for class 2, and the second can't go below it.
+test "reserves fall together when neither would gain by falling alone" {
+  var planner = Planner(100, [90, 50, 20], Options { starting_reserves: [80, 90] })
+  for at in 0..120 {
+    load = asks(0, if at % 10 == 0 { 1 } else { 0 }, 80)
+    _ = run_period(edit planner, asks(2, 100, 1) + asks(1, 10, 1) + load)
+  }
+
+  expect planner.reserves == [0, 10]
+}
+
+// In the second period, only lowering, to [0, 0, 9], would have paid just as well.
+test "if the two moves of all the reserves pay the same, they all go toward the demand" {
+  var planner = Planner(10, [90, 70, 50, 20], Options { steadiness: 1 })
+  expect run_period(edit planner, [(3, 2), (1, 5), (0, 4)])
+    == Report { reserves: [4, 9, 9], earned: 390, lost: :exactly(320) }
+  expect run_period(edit planner, [(3, 5), (2, 10)])
+    == Report { reserves: [0, 0, 10], earned: 0, lost: :exactly(500) }
 }
 
 test "two reserves fall once the demand above them has gone" {

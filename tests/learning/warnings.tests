@@ -1,6 +1,6 @@
-// The two ways of losing money with raises and cancellations that README.md warns of.
+// The ways of losing money that README.md warns of.
 import latecomers { Options, Planner, Report }
-import ./helpers { asks }
+import ../helpers { asks }
 
 // Class 0 books 1, cheap requests take what they may, and on two days in three it's raised to 4.
 fn day_with_raise(edit planner: Planner, day: Int, passes_extra_in: Bool) -> Report {
