@@ -43,7 +43,7 @@ test "even amounts in an odd capacity need no search" {
   expect best_value(List.filled(100, item(2, 1)), 101, 0, 0) == exactly(100)
 }
 
-test "even amounts that all differ need no search either" {
+test "even amounts that all differ, in an odd capacity, need no search" {
   expect best_value(List.filled_by(100, i => item(2 + 2 * i, 1)), 1001, 0, 0) == exactly(1000)
 }
 
@@ -74,7 +74,7 @@ test "an overfull packing may be worth more than an Int holds" {
   expect best_value(items, capacity, 0, plenty) == exactly(capacity)
 }
 
-test "it agrees with the textbook table, and a range holds the true answer" (seed: u32) {
+test "the search agrees with the textbook table, and a range holds the true answer" (seed: u32) {
   var rng = random.new(seed)
   capacity = rng.between(1, 200)
   largest = rng.between(1, capacity)

@@ -250,7 +250,7 @@ test "the planner agrees with the model in busy periods, where many amounts are 
 }
 
 // Generated periods are short, so this one is written out. The best requests come last.
-test "it agrees with the model in periods of many thousands of requests" {
+test "the planner agrees with the model in periods of many thousands of requests" {
   capacity = 300
   var rng = random.new(3), planner = Planner(capacity, [9, 5, 2, 1])
   var model = Model { plain: planner }
@@ -267,7 +267,7 @@ test "it agrees with the model in periods of many thousands of requests" {
 }
 
 // The list is long, and only a few of those on it are small enough for the room that's freed.
-test "it agrees with the model when thousands wait" {
+test "the planner agrees with the model when thousands wait" {
   var rng = random.new(each(0..3))
   var planner = Planner(600, [9, 5, 2], Options { starting_reserves: [50, 150] })
   var model = Model { plain: planner }

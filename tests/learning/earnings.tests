@@ -52,7 +52,7 @@ test "steady demand from a much better class doesn't inflate the next reserve" {
   expect mean_learned(100, [900, 20, 19], periods) >= 4400
 }
 
-test "with loads that come by chance, it earns 95% of the better of holding for them and not" {
+test "with loads that come by chance, a planner earns 95% of the better of holding room and not" {
   var rng = random.new(each(0..24)), periods = List<Period>()
   capacity = rng.between(20, 300)
   values = [rng.between(21, 200), 20]
@@ -101,7 +101,7 @@ test "a regular load that about breaks even isn't held for and then dropped just
     >= min(mean_with([0], 20, values, periods), mean_with([16], 20, values, periods))
 }
 
-test "below a steady and much better class, it earns 97% of the better of holding more and not" {
+test "below a much better class, a planner earns 97% of the better of holding more and not" {
   var rng = random.new(each(0..16)), periods = List<Period>()
   values = [rng.between(100, 1000), rng.between(20, 40), 19]
   steady = rng.between(1, 5)
@@ -143,7 +143,7 @@ test "with two classes, the reserve settles around the best one" {
   expect (total - 1000 * (50 - 5 * lower_value)).abs() <= 1000 * 2
 }
 
-test "with three classes, it earns 98% of what the best fixed reserves would have" {
+test "with three classes, a planner earns 98% of what the best fixed reserves would have" {
   values: List<Int> = each([100, 40, 10], [105, 95, 70], [1000, 10, 5])
   var rng = random.new(2), planner = Planner(24, values)
   var periods = List<List<Int>>(), earned = 0

@@ -39,7 +39,7 @@ test "two reserves fall once the demand above them has gone" {
   expect_to_settle(edit planner, [(2, 7)], first: 2, by: 20, earned: 140)
 }
 
-test "so do four" {
+test "four reserves fall once the demand above them has gone" {
   var planner = Planner(10, [90, 70, 50, 30, 20])
   _ = run_period(edit planner, [(4, 4), (3, 2), (2, 2), (1, 3), (0, 3)])
   expect_to_settle(edit planner, [(4, 9)], first: 2, by: 20, earned: 180)

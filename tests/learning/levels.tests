@@ -73,7 +73,7 @@ test "a starting reserve stays while the demand reaches it, even if that demand 
   }
 }
 
-test "the third reserve rises" {
+test "the third reserve rises alone, when only its own class is crowded out" {
   var planner = Planner(10, [90, 80, 70, 20])
   _ = run_period(edit planner, [(3, 5), (3, 4), (2, 4)])
   expect planner.reserves == [0, 0, 4]

@@ -80,7 +80,7 @@ test "declined requests count as demand, until they're forgotten" {
   expect run_period(edit planner, one_each([0, 120])).reserves == [0]
 }
 
-test "it follows a change in demand, however long it has been settled" {
+test "a reserve follows a change in demand, however long it has been settled" {
   var planner = Planner(50, [2, 1])
   for _ in 0..500 { _ = run_period(edit planner, in_units([10, 50])) }
   for _ in 0..40 { _ = run_period(edit planner, in_units([30, 50])) }
@@ -106,7 +106,7 @@ test "a lower steadiness follows a change sooner, up or down" {
   }
 }
 
-test "a higher steadiness wanders less" {
+test "with a higher steadiness, the reserve wanders less" {
   var last_distance = Int.max_value()
   for steadiness in [1, 5, 20, 50, 150] {
     var rng = random.new(6), planner = Planner(30, [2, 1], Options { steadiness }), distance = 0

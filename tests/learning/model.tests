@@ -95,7 +95,7 @@ test "with two classes, the reserve goes to the level that pays best, or stays i
   })
 }
 
-test "with three, a move always pays, and at least as well as any move of the first reserve" {
+test "with three classes, a move pays, and at least as well as any move of the first reserve" {
   each_close(each(0..200), 3, (model, before, after) => {
     gain = model.gain(before, after)
     expect after == before or gain > 0
