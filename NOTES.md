@@ -60,8 +60,8 @@
   counted as that 1/50. In a capacity under 100, that share is one unit.
 
 **Loading**
-- A planner that was saved without any past periods, in the form with `carries` and `divisor`, has
-  its reserves trusted like starting ones, unless its `divisor` is 1, as a new planner's was.
-- A planner that was saved before requests had numbers has its open period's numbered from 1.
+- Saved form 1 has `carries` and `divisor`, and no past periods. Its reserves are trusted like
+  starting ones, unless its `divisor` is 1, as a new planner's was.
+- Forms 1 and 2 are from before requests had numbers, so their open period's are numbered from 1.
 - Loading refuses a saved planner whose decisions don't follow from its reserves, its requests, its
   cancellations and its changes, in the order that they came.

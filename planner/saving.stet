@@ -3,35 +3,46 @@
 part of latecomers
 
 // A planner is saved as its settings, what it has learned and the open period's requests.
+//
+// There have been four saved forms. Today's is form 4, and users' files in the others still load.
+// - Form 1 has `carries` and `divisor`, and no past periods.
+// - Form 2 has `is_trusted` and `recent` in their place.
+// - Form 3 adds `first_number`, `cancellations`, and a request's `is_cancelled` and `may_wait`.
+// - Form 4 adds `changes`.
 pub data Saved {
   capacity: Int,
   values: List<Int>,
   steadiness: Int,
   hindsight_steps: Int,
   reserves: List<Int>,
+
+  // From form 2 on.
   is_trusted: Bool? = none,
   recent: List<List<Run>>? = none,
+
+  // In every form.
   requests: List<Request>,
 
-  // Files from before requests had numbers lack these.
+  // From form 3 on.
   first_number: Int = 1,
   cancellations: List<Cancellation> = [],
 
-  // Files from before amounts could be changed lack this.
+  // From form 4 on.
   changes: List<Change> = [],
 
-  // Files in the first form have these in place of `is_trusted` and `recent`.
+  // Only in form 1.
   carries: List<Carry>? = none,
   divisor: Int? = none,
 }
 
 pub Saved is Json { omits_defaults = true }
 
-// The millionths of a unit that were rounded off a reserve.
+// In form 1, the millionths of a unit that were rounded off a reserve.
 pub type Carry = Int where -500_000 <= it < 500_000
 
-// Returns this in today's form, or none if it's a damaged file in the first form. That form has no
-// past periods, so its reserves are trusted, unless its divisor shows that it hadn't any yet.
+// Returns this in form 4, or none if it's a damaged file in form 1. That form has no past periods,
+// so its reserves are trusted, unless its divisor shows that it hadn't any yet. Forms 2 and 3 need
+// only the fields' defaults.
 fn Saved.upgraded(take self) -> Saved? {
   if @carries is none and @divisor is none { return self }
   divisor = try @divisor
@@ -68,7 +79,7 @@ pub Planner is StandIn {
       if original.stand_in() == file { result is some(loaded) and identical(loaded, original) }
     }
 
-    // In either form, the reserves and the open period are the file's.
+    // In any form, the reserves and the open period are the file's.
     claim if result is some(loaded) {
       loaded.reserves == file.reserves and loaded.requests == file.requests
     }

@@ -1,3 +1,5 @@
+// Saving and loading. The four saved forms are listed above `Saved`, in planner/saving.stet. Users
+// have files in each, so later versions have to go on reading the samples here.
 import json
 import latecomers { Booking, Options, Planner, Report }
 import random
@@ -24,19 +26,19 @@ test "a planner that's saved and loaded at every step acts as one that never was
   }
 }
 
-// Users have files in this form, so later versions have to go on reading it.
-const saved_planner = `{"capacity":10,"values":[9,2],"steadiness":50,"hindsight_steps":1000,`
+// Form 1 has `carries` and `divisor`, and no past periods.
+const form_1 = `{"capacity":10,"values":[9,2],"steadiness":50,"hindsight_steps":1000,`
   + `"reserves":[4],"carries":[-250000],"divisor":3,`
   + `"requests":[{"class":1,"amount":5,"is_accepted":true}]}`
 
-test "a period carries on from where it was saved" {
-  planner = json.decode<Planner>(saved_planner)
+test "a period in form 1 carries on from where it was saved" {
+  planner = json.decode<Planner>(form_1)
   expect planner.room_for(0) == 5 and planner.room_for(1) == 1
   expect json.encode(planner)
-    == saved_planner.replace(`"carries":[-250000],"divisor":3`, `"is_trusted":true,"recent":[]`)
+    == form_1.replace(`"carries":[-250000],"divisor":3`, `"is_trusted":true,"recent":[]`)
 }
 
-test "a planner from the first form finishes its period" {
+test "a planner in form 1 finishes its period" {
   text = `{"capacity":10,"values":[90,20],"steadiness":50,"hindsight_steps":5000000,`
     + `"reserves":[4],"carries":[0],"divisor":2,"requests":[`
     + `{"class":1,"amount":5,"is_accepted":true},{"class":1,"amount":4,"is_accepted":false}]}`
@@ -46,7 +48,7 @@ test "a planner from the first form finishes its period" {
   expect planner.close_period() == Report { reserves: [4], earned: 460, lost: :exactly(0) }
 }
 
-test "a damaged planner is refused" {
+test "a damaged file in form 1 is refused" {
   (good, bad) = each(
     (`"amount":5`, `"amount":7`),
     (`"amount":5`, `"amount":-5`),
@@ -59,19 +61,18 @@ test "a damaged planner is refused" {
     (`"divisor":3`, `"divisor":0`),
   )
 
-  expect json.decode<Planner>(saved_planner.replace(good, bad)) fails json.Error { .. }
+  expect json.decode<Planner>(form_1.replace(good, bad)) fails json.Error { .. }
 }
 
-test "reserves from the first form are trusted, unless that planner was new" {
+test "reserves in form 1 are trusted, unless that planner was new" {
   divisor = each(1, 2, 50)
-  var planner =
-    json.decode<Planner>(saved_planner.replace(`"divisor":3`, `"divisor":` + "{divisor}"))
+  var planner = json.decode<Planner>(form_1.replace(`"divisor":3`, `"divisor":` + "{divisor}"))
   _ = run_period(edit planner, asks(1, 5, 1))
   expect planner.reserves == [if divisor == 1 { 0 } else { 4 }]
 }
 
-// Users have files in this form too.
-const with_memory = `{"capacity":10,"values":[9,2],"steadiness":1,"hindsight_steps":1000,`
+// Form 2 has `is_trusted` and `recent` in place of `carries` and `divisor`.
+const form_2 = `{"capacity":10,"values":[9,2],"steadiness":1,"hindsight_steps":1000,`
   + `"reserves":[4],"is_trusted":false,"recent":[[],`
   + `[{"class":1,"amount":5,"count":2},{"class":0,"amount":4,"count":1}]],"requests":[]}`
 
@@ -79,12 +80,11 @@ test "a planner is saved with the periods that it remembers" {
   var planner = Planner(10, [9, 2], Options { steadiness: 1, hindsight_steps: 1000 })
   _ = planner.close_period()
   _ = run_period(edit planner, asks(1, 2, 5) + asks(0, 1, 4))
-  expect json.encode(planner)
-    == with_memory.replace(`"requests":[]`, `"requests":[],"first_number":4`)
-  expect json.encode(json.decode<Planner>(with_memory)) == with_memory
+  expect json.encode(planner) == form_2.replace(`"requests":[]`, `"requests":[],"first_number":4`)
+  expect json.encode(json.decode<Planner>(form_2)) == form_2
 }
 
-test "a damaged memory is refused" {
+test "a file in form 2 with a damaged memory is refused" {
   (good, bad) = each(
     (`"class":1`, `"class":2`),
     (`"amount":5`, `"amount":0`),
@@ -94,7 +94,7 @@ test "a damaged memory is refused" {
     (`"is_trusted"`, `"other"`),
   )
 
-  expect json.decode<Planner>(with_memory.replace(good, bad)) fails json.Error { .. }
+  expect json.decode<Planner>(form_2.replace(good, bad)) fails json.Error { .. }
 }
 
 test "a planner that's saved every period learns the same, long after its memory is full" {
@@ -123,14 +123,14 @@ test "a saved planner stops growing, but for the count's digits, whatever its st
 }
 
 fn starting_at(first_number: Int) -> Text {
-  with_memory.replace(`"requests":[]`, `"requests":[],"first_number":` + "{first_number}")
+  form_2.replace(`"requests":[]`, `"requests":[],"first_number":` + "{first_number}")
 }
 
-test "a file from before requests had numbers has them counted from 1" {
-  var planner = json.decode<Planner>(saved_planner)
+test "in forms 1 and 2, the open period's requests are numbered from 1" {
+  var planner = json.decode<Planner>(form_1)
   expect planner.status(1) == :accepted
   expect planner.book(0, 1).number == 2
-  planner = json.decode<Planner>(with_memory)
+  planner = json.decode<Planner>(form_2)
   expect planner.book(0, 1).number == 1
 }
 
@@ -147,7 +147,7 @@ test "when the numbers run out, a close starts them again" {
   }
 }
 
-test "a period that was saved before requests had numbers can have them cancelled" {
+test "a period in form 2 can have its requests cancelled" {
   text = `{"capacity":10,"values":[90,20],"steadiness":50,"hindsight_steps":5000000,`
     + `"reserves":[4],"is_trusted":false,"recent":[[{"class":1,"amount":5,"count":1},`
     + `{"class":1,"amount":4,"count":1},{"class":0,"amount":4,"count":1}]],"requests":[`
@@ -159,8 +159,8 @@ test "a period that was saved before requests had numbers can have them cancelle
   expect planner.book(1, 6) == Booking { number: 3, answer: :accepted }
 }
 
-// Users have files in this form too.
-const with_cancellation = `{"capacity":10,"values":[9,2],"steadiness":50,"hindsight_steps":1000,`
+// Form 3 adds `first_number`, `cancellations`, and a request's `is_cancelled` and `may_wait`.
+const form_3 = `{"capacity":10,"values":[9,2],"steadiness":50,"hindsight_steps":1000,`
   + `"reserves":[0],"is_trusted":false,"recent":[],"requests":[`
   + `{"class":1,"amount":8,"is_accepted":false,"is_cancelled":true},`
   + `{"class":1,"amount":3,"is_accepted":false},{"class":1,"amount":4,"is_accepted":true}],`
@@ -171,8 +171,8 @@ test "a planner is saved with its cancellations" {
   for amount in [8, 3] { _ = planner.request(1, amount) }
   _ = planner.cancel(1)
   _ = planner.request(1, 4)
-  expect json.encode(planner) == with_cancellation
-  expect json.encode(json.decode<Planner>(with_cancellation)) == with_cancellation
+  expect json.encode(planner) == form_3
+  expect json.encode(json.decode<Planner>(form_3)) == form_3
 }
 
 test "decisions that don't follow from the cancellations are refused" {
@@ -189,14 +189,12 @@ test "decisions that don't follow from the cancellations are refused" {
     (`3,"is_accepted":false`, `3,"is_accepted":true`),
   )
 
-  expect json.decode<Planner>(with_cancellation.replace(good, bad)) fails json.Error { .. }
+  expect json.decode<Planner>(form_3.replace(good, bad)) fails json.Error { .. }
 }
 
 test "a planner is saved with its list, and refused if somebody waits who shouldn't" {
-  text = with_cancellation.replace(
-    `true}],`,
-    `true},{"class":0,"amount":7,"is_accepted":false,"may_wait":true}],`,
-  )
+  text =
+    form_3.replace(`true}],`, `true},{"class":0,"amount":7,"is_accepted":false,"may_wait":true}],`)
   planner = json.decode<Planner>(text)
   expect planner.waiting_list() == [4] and json.encode(planner) == text
   for amount in [6, 11] {
@@ -206,9 +204,9 @@ test "a planner is saved with its list, and refused if somebody waits who should
   }
 }
 
-// Users have files in this form too. Number 2 was declined before number 1 was lowered, and number
-// 3 was raised into room that a cancellation had just freed.
-const with_changes = `{"capacity":10,"values":[9,2],"steadiness":50,"hindsight_steps":1000,`
+// Form 4 adds `changes`. Here number 2 was declined before number 1 was lowered, and number 3 was
+// raised into room that a cancellation had just freed.
+const form_4 = `{"capacity":10,"values":[9,2],"steadiness":50,"hindsight_steps":1000,`
   + `"reserves":[0],"is_trusted":false,"recent":[],"requests":[`
   + `{"class":1,"amount":5,"is_accepted":false,"is_cancelled":true},`
   + `{"class":1,"amount":3,"is_accepted":false},{"class":1,"amount":9,"is_accepted":true}],`
@@ -223,8 +221,8 @@ test "a planner is saved with its changes, until the period closes" {
   _ = planner.request(1, 4)
   _ = planner.cancel(1)
   for amount in [10, 9] { _ = planner.change_amount(3, amount) }
-  expect json.encode(planner) == with_changes
-  expect json.encode(json.decode<Planner>(with_changes)) == with_changes
+  expect json.encode(planner) == form_4
+  expect json.encode(json.decode<Planner>(form_4)) == form_4
   _ = planner.close_period()
   expect not json.encode(planner).contains("changes")
 }
@@ -247,11 +245,11 @@ test "decisions that don't follow from the changes, or changes that would fail, 
     (`"changes"`, `"other"`),
   )
 
-  expect json.decode<Planner>(with_changes.replace(good, bad)) fails json.Error { .. }
+  expect json.decode<Planner>(form_4.replace(good, bad)) fails json.Error { .. }
 }
 
-test "a period that was saved in an earlier form can have its amounts changed" {
-  (text, number, room) = each((saved_planner, 1, 4), (with_cancellation, 3, 8))
+test "a period in form 1 or 3 can have its amounts changed" {
+  (text, number, room) = each((form_1, 1, 4), (form_3, 3, 8))
   var planner = json.decode<Planner>(text)
   expect planner.change_amount(number, 2).is_empty()
   expect json.decode<Planner>(json.encode(planner)).room_for(1) == room
