@@ -12,7 +12,7 @@ must not panic
 must terminate
 must be proved
 
-part planner/types, planner/booking, planner/waitlist
+part planner/types, planner/booking, planner/ledger, planner/waitlist
 part planner/closing, planner/learning, planner/saving
 part planner/lemmas, planner/definitions
 part proofs/planner, proofs/offers
@@ -44,12 +44,7 @@ pub type Planner {
   // Each in the order that they came. They're kept so that a load can decide the period again.
   cancellations: List<Cancellation>,
   changes: List<Change>,
-
-  // For each class, how much more it and the classes below it may take between them.
-  allowances: List<Int>,
-
-  // For each class, where its waiting requests can be found.
-  smallest: List<Smallest>,
+  ledger: Ledger,
   steadiness: Int,
   hindsight_steps: Int,
 
@@ -91,12 +86,8 @@ pub type Planner {
     request.is_cancelled == any cancellation in @cancellations { cancellation.position == at }
   }
 
-  claim @allowances.size == @values.size
-  claim every class, allowance in @allowances {
-    allowance == @capacity - held_above(@reserves, class) - accepted_from(@requests, class)
-  }
-
-  claim @smallest.size == @values.size and is_indexed(@smallest, @requests)
+  claim @ledger.capacity == @capacity and @ledger.reserves == @reserves
+  claim @ledger.allowances.size == @values.size and @ledger.agrees_with(@requests)
 
   // Apart from its amount, a request changes only by being cancelled, or by being accepted while it
   // waits. So one that's accepted stays so unless it's cancelled, and one that's cancelled or
@@ -199,7 +190,7 @@ pub fn Planner.new(capacity: Int, values: [Int], options: Options = Options {}) 
   if options.steadiness < 1 { fail :steadiness_not_positive }
   if options.hindsight_steps < 0 { fail :negative_hindsight_steps }
 
-  allowances = replay.full_allowances(capacity, reserves)
+  ledger = Ledger(capacity, reserves)
   Planner {
     capacity,
     values: copy values,
@@ -208,8 +199,7 @@ pub fn Planner.new(capacity: Int, values: [Int], options: Options = Options {}) 
     first_number: 1,
     cancellations: [],
     changes: [],
-    allowances,
-    smallest: List.filled(values.size, Smallest()),
+    ledger,
     steadiness: options.steadiness,
     hindsight_steps: options.hindsight_steps,
     is_trusted: options.starting_reserves is not none,

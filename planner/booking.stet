@@ -11,7 +11,7 @@ pub fn Planner.room_for(self, class: Int) -> Int fails RequestError {
   }
 
   if not (0 <= class < @values.size) { fail :unknown_class }
-  @allowances[..class + 1].min() else never
+  @ledger.room_for(class)
 }
 
 // Returns what `request` would answer now, without booking anything or counting it as demand.
@@ -26,7 +26,7 @@ pub fn Planner.decide(self, class: Int, amount: Int) -> Decision fails RequestEr
   room = @room_for(class)
   if amount < 0 { fail :negative_amount }
   if amount <= room { return :accepted }
-  :declined(if amount > @allowances[0] { :full } else { :reserved })
+  :declined(if amount > @ledger.allowances[0] { :full } else { :reserved })
 }
 
 // Accepts the whole amount or declines it. Either way, it counts as this period's demand.
@@ -79,12 +79,7 @@ pub fn Planner.book(edit self, class: Int, amount: Int, may_wait: Bool = false) 
 
   number = @first_number + @requests.size
   is_accepted = answer is :accepted
-  if is_accepted {
-    for edit allowance in @allowances[..class + 1] { allowance -= amount }
-  }
-
-  @requests.push(Request { class, amount, is_accepted, may_wait: can_wait })
-  note_added(edit @smallest, @requests)
+  @ledger.add(edit @requests, Request { class, amount, is_accepted, may_wait: can_wait })
   proof only_what_was_asked_matters(
     first_asked(old @requests, @changes),
     first_asked(@requests, @changes)[..@requests.size - 1],
@@ -150,22 +145,11 @@ pub fn Planner.cancel(edit self, number: Int) -> List<Int> fails NumberError {
   position = @position(number)
   request = @requests[position]
   if request.is_cancelled { fail :already_cancelled }
-  if request.is_accepted {
-    for edit allowance in @allowances[..request.class + 1] { allowance += request.amount }
-  }
 
-  @requests[position] = Request { ..request, is_accepted: false, is_cancelled: true }
-  note_changed(edit @smallest, @requests, position, proof_only(old @requests))
-
+  cancelled = Request { ..request, is_accepted: false, is_cancelled: true }
+  @ledger.replace(edit @requests, position, cancelled)
   @cancellations.push(Cancellation { position, after: @requests.size })
-  accepted = offer_room(
-    edit @requests,
-    edit @allowances,
-    edit @smallest,
-    @first_number,
-    proof_only(@reserves),
-    proof_only(@capacity),
-  )
+  accepted = @ledger.offer_room(edit @requests, @first_number)
 
   proof only_what_was_asked_matters(
     first_asked(old @requests, @changes),
@@ -242,20 +226,10 @@ pub fn Planner.change_amount(edit self, number: Int, amount: Int) -> List<Int> f
     fail :no_room(reason)
   }
 
-  for edit allowance in @allowances[..request.class + 1] { allowance -= extra }
-  @requests[position] = Request { ..request, amount }
-  note_changed(edit @smallest, @requests, position, proof_only(old @requests))
-
+  @ledger.replace(edit @requests, position, Request { ..request, amount })
   after = @requests.size + @cancellations.size
   @changes.push(Change { position, after, from: request.amount, to: amount })
-  accepted = offer_room(
-    edit @requests,
-    edit @allowances,
-    edit @smallest,
-    @first_number,
-    proof_only(@reserves),
-    proof_only(@capacity),
-  )
+  accepted = @ledger.offer_room(edit @requests, @first_number)
 
   prove @changes[..@changes.size - 1] == old @changes
   proof only_what_was_asked_matters(

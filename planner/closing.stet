@@ -59,15 +59,8 @@ pub fn Planner.close_period(edit self) -> Report {
   prove identical(@evidence(), Evidence { ..(old self).evidence(), recent: @recent })
 
   // Nobody else can come now, so nothing is held.
-  for i, reserve in @reserves { @allowances[i + 1] += reserve }
-  accepted_at_close = offer_room(
-    edit @requests,
-    edit @allowances,
-    edit @smallest,
-    @first_number,
-    proof_only([]),
-    proof_only(@capacity),
-  )
+  @ledger.release_reserves(proof_only(@requests))
+  accepted_at_close = @ledger.offer_room(edit @requests, @first_number)
   lapsed = waiting_numbers(@requests, @first_number)
 
   proof earnings_are_limited(@requests, @values)
@@ -80,13 +73,12 @@ pub fn Planner.close_period(edit self) -> Report {
   proof accepting_leaves_the_best_choice(old @requests, @requests, @values, @capacity)
   lost = loss(@requests, @values, @capacity, earned, @hindsight_steps)
   @reserves = reserves
-  @allowances = replay.full_allowances(@capacity, @reserves)
+  @ledger.restart(@reserves)
   next = @first_number + @requests.size
   @first_number = if next <= max_first_number { next } else { 1 }
   @requests.clear()
   @cancellations.clear()
   @changes.clear()
-  @smallest.fill(Smallest())
   Report { reserves: @reserves, earned, lost, accepted_at_close, lapsed }
 }
 

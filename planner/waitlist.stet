@@ -37,28 +37,20 @@ fn waiting_numbers(requests: [Request], first_number: Int) -> List<Int> {
 
 // Goes through the list once, accepts each request that there's room for, and returns their
 // numbers.
-fn offer_room(
-  edit requests: List<Request>,
-  edit allowances: List<Int>,
-  edit smallest: List<Smallest>,
-  first_number: Int,
-  reserves: ProofOnly<List<Int>>,
-  capacity: ProofOnly<Int>,
-) -> List<Int> {
-  proved require 1 <= first_number <= max_first_number
-  proved require are_allowances(allowances, requests, reserves, capacity)
-  proved require smallest.size == allowances.size and is_indexed(smallest, requests)
-  proved require every request in requests { request.class < allowances.size }
+fn Ledger.offer_room(edit self, edit requests: List<Request>, first_number: Int) -> List<Int> {
+  spec reserves = old @reserves
+  spec capacity = old @capacity
 
-  claim allowances.size == (old allowances).size and smallest.size == allowances.size
-  claim are_allowances(allowances, requests, reserves, capacity) and is_indexed(smallest, requests)
-  claim requests == offered(old requests, reserves, capacity, allowances.size)
+  proved require @agrees_with(requests) and 1 <= first_number <= max_first_number
+
+  claim @has_same_terms(old self) and @agrees_with(requests)
+  claim requests == offered(old requests, reserves, capacity, @allowances.size)
   claim lists_those_accepted(result, old requests, requests, first_number)
   claim nobody_fits(requests, reserves, capacity)
 
   var accepted = List<Int>()
-  for class in 0..allowances.size {
-    invariant is_indexed(smallest, requests)
+  for class in 0..@allowances.size {
+    invariant @has_same_terms(old self) and @agrees_with(requests)
     invariant requests == offered(old requests, reserves, capacity, class)
 
     // Those accepted so far are listed in order.
@@ -71,6 +63,7 @@ fn offer_room(
     var from = 0
     loop {
       invariant 0 <= from <= requests.size
+      invariant @has_same_terms(old self) and @agrees_with(requests)
       invariant requests == offered_to_class(before, reserves, capacity, class, from)
       invariant lists_those_accepted(accepted, old requests, requests, first_number)
       invariant every number in accepted {
@@ -79,9 +72,9 @@ fn offer_room(
 
       decreases requests.size - from
 
-      room = allowances[..class + 1].min() else never
-      found = first_fitting(requests, smallest[class], class, from, room)
-      proof room_is_least_allowance(allowances, requests, reserves, capacity, class, room)
+      room = @room_for(class)
+      found = first_fitting(requests, @smallest[class], class, from, room)
+      proof room_is_least_allowance(@allowances, requests, reserves, capacity, class, room)
       proof passing_over_changes_nothing(
         before,
         reserves,
@@ -91,44 +84,14 @@ fn offer_room(
         found else requests.size,
       )
       at = found else break
-      accept(edit requests, edit allowances, edit smallest, at, reserves, capacity)
+      @replace(edit requests, at, Request { ..requests[at], is_accepted: true })
       accepted.push(first_number + at)
       from = at + 1
     }
   }
 
-  proof offering_leaves_nobody_who_fits(old requests, reserves, capacity, allowances.size)
+  proof offering_leaves_nobody_who_fits(old requests, reserves, capacity, @allowances.size)
   accepted
-}
-
-fn accept(
-  edit requests: List<Request>,
-  edit allowances: List<Int>,
-  edit smallest: List<Smallest>,
-  position: Int,
-  reserves: ProofOnly<List<Int>>,
-  capacity: ProofOnly<Int>,
-) {
-  proved require 0 <= position < requests.size and requests[position].waits()
-  proved require requests[position].class < allowances.size
-  proved require every upper in 0..requests[position].class + 1 {
-    requests[position].amount <= allowances[upper]
-  }
-
-  proved require are_allowances(allowances, requests, reserves, capacity)
-  proved require smallest.size == allowances.size and is_indexed(smallest, requests)
-
-  claim allowances.size == (old allowances).size and smallest.size == allowances.size
-  claim are_allowances(allowances, requests, reserves, capacity) and is_indexed(smallest, requests)
-  claim requests == (old requests).with_item_at(position, Request {
-    ..(old requests)[position],
-    is_accepted: true,
-  })
-
-  request = requests[position]
-  for edit allowance in allowances[..request.class + 1] { allowance -= request.amount }
-  requests[position] = Request { ..request, is_accepted: true }
-  note_changed(edit smallest, requests, position, proof_only(old requests))
 }
 
 // Returns the first position from `from` on at which this class waits for no more than `room`.
@@ -322,18 +285,6 @@ pub spec fn is_in_list_order(numbers: [Int], requests: [Request], first_number: 
 
 spec fn comes_before(class: Int, at: Int, other_class: Int, other_at: Int) -> Bool {
   class < other_class or (class == other_class and at < other_at)
-}
-
-spec fn are_allowances(
-  allowances: [Int],
-  requests: [Request],
-  reserves: [Int],
-  capacity: Int,
-) -> Bool {
-  every class, allowance in allowances {
-    allowance >= 0
-      and allowance == capacity - held_above(reserves, class) - accepted_from(requests, class)
-  }
 }
 
 spec fn is_indexed(smallest: [Smallest], requests: [Request]) -> Bool {
