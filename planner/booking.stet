@@ -215,7 +215,11 @@ pub fn Planner.change_amount(edit self, number: Int, amount: Int) -> List<Int> f
     }
 
   position = @position(number) catch e {
-    fail if e is :period_closed { :period_closed } else { :never_given }
+    match e {
+      :never_given => fail :never_given
+      :period_closed => fail :period_closed
+      :already_cancelled => never
+    }
   }
 
   request = @requests[position]
@@ -244,6 +248,7 @@ pub fn Planner.change_amount(edit self, number: Int, amount: Int) -> List<Int> f
   accepted
 }
 
+// Returns where the request with this number is in `requests`.
 fn Planner.position(self, number: Int) -> Int fails NumberError {
   if not (1 <= number < @first_number + @requests.size) { fail :never_given }
   if number < @first_number { fail :period_closed }
