@@ -16,8 +16,12 @@ fn Planner.remember_period(edit self) {
   @recent.push(replay.record(asks, @capacity, @values.size))
 }
 
+// Whether a request counts in demand, in the memory and in hindsight. No reserve could have made
+// room for one that's larger than the capacity, and one for 0 needs none.
+fn Request.is_usable(self, capacity: Int) -> Bool { not @is_cancelled and 1 <= @amount <= capacity }
+
 fn usable_requests(requests: [Request], capacity: Int) -> List<Request> {
-  requests.filter(request => not request.is_cancelled and 1 <= request.amount <= capacity)
+  requests.filter(request => request.is_usable(capacity))
 }
 
 fn Planner.next_reserves(self) -> List<Int> {
@@ -77,8 +81,7 @@ fn Planner.demands(self) -> List<Int> {
   demands
 }
 
-// Adds up each class's demand, as far as the capacity. A request that's larger than the capacity
-// is left out, since no reserve could have made room for it, and so is one that's cancelled.
+// Adds up each class's demand, as far as the capacity.
 fn Planner.asked_by_class(self) -> List<Int> {
   claim result.size == @values.size
   claim every class, total in result {
@@ -87,7 +90,7 @@ fn Planner.asked_by_class(self) -> List<Int> {
 
   var asked = List.filled(@values.size, 0)
   for request in @requests {
-    if not request.is_cancelled and request.amount <= @capacity {
+    if request.is_usable(@capacity) {
       asked[request.class] += min(request.amount, @capacity - asked[request.class])
     }
   }
