@@ -15,9 +15,7 @@ pub fn Planner.close_period(edit self) -> Report {
   claim @remembers(old @recent, old @requests)
   claim @first_number == if next_number <= max_first_number { next_number } else { 1 }
   claim result.reserves == @reserves
-  claim result.earned == ended.sum(request => {
-    if request.is_accepted { request.amount * @values[request.class] } else { 0 }
-  })
+  claim result.earned == earned_by(ended, @values)
 
   claim lists_those_accepted(result.accepted_at_close, old @requests, ended, old @first_number)
   claim lists_those_waiting(result.lapsed, ended, old @first_number)

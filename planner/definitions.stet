@@ -150,6 +150,13 @@ pub spec fn accepted_from(requests: [Request], class: Int) -> Int {
   })
 }
 
+// What the requests that stand accepted earn.
+pub spec fn earned_by(requests: [Request], values: [Int]) -> Int {
+  requests.sum(request => {
+    if request.is_accepted { request.amount * (values.get(request.class) else 0) } else { 0 }
+  })
+}
+
 // The most that whole requests could earn in this much room, by trying each one both in and out.
 // Here and below, a cancelled request doesn't count.
 pub spec fn best_choice(requests: [Request], values: [Int], room: Int) -> Int {

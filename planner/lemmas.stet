@@ -18,9 +18,7 @@ pub proof fn a_replay_earns_what_a_planner_does(planner: Planner, period: List<R
   claim if replay.earned(
     period, planner.capacity, planner.reserves, planner.values,
   ) returns judged {
-    judged == planner.requests.sum(request => {
-      if request.is_accepted { request.amount * planner.values[request.class] } else { 0 }
-    })
+    judged == earned_by(planner.requests, planner.values)
   }
 
   a_replay_decides_as_a_planner_does(
@@ -44,11 +42,7 @@ pub proof fn no_choice_beats_the_best(requests: [Request], values: [Int], room: 
   require accepted_from(requests, 0) <= room
   require every request in requests { request.class < values.size }
 
-  claim requests.sum(request => if request.is_accepted {
-    request.amount * values[request.class]
-  } else {
-    0
-  }) <= best_choice(requests, values, room)
+  claim earned_by(requests, values) <= best_choice(requests, values, room)
 
   if requests.last() is some(last) {
     others = requests[..requests.size - 1]

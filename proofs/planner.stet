@@ -39,11 +39,7 @@ proof fn earnings_are_limited(requests: [Request], values: [Int]) {
   require values.size > 0 and is_ranked(values)
   require every request in requests { request.class < values.size }
 
-  claim 0
-    <= requests.sum(request => {
-      if request.is_accepted { request.amount * values[request.class] } else { 0 }
-    })
-    <= accepted_from(requests, 0) * values[0]
+  claim 0 <= earned_by(requests, values) <= accepted_from(requests, 0) * values[0]
 
   if requests.last() is some(last) { earnings_are_limited(requests[..requests.size - 1], values) }
 }
@@ -186,9 +182,7 @@ proof fn a_replay_decides_as_a_planner_does(
       == capacity - held_above(reserves, class) - accepted_from(requests, class)
   }
 
-  claim replay.value_of(sold, values) == requests.sum(request => {
-    if request.is_accepted { request.amount * values[request.class] } else { 0 }
-  })
+  claim replay.value_of(sold, values) == earned_by(requests, values)
 
   if requests.last() is some(last) {
     others = requests[..requests.size - 1]
