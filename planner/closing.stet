@@ -56,28 +56,44 @@ pub fn Planner.close_period(edit self) -> Report {
   reserves = @next_reserves()
   prove identical(@evidence(), Evidence { ..(old self).evidence(), recent: @recent })
 
-  // Nobody else can come now, so nothing is held.
-  @ledger.release_reserves(proof_only(@requests))
-  accepted_at_close = @ledger.offer_room(edit @requests, @first_number)
+  // The list may take room that was held, so the planner's claims don't hold again until the next
+  // period has started. Until then, a helper can be given its fields, but not `self`.
+  accepted_at_close = @ledger.offer_all_room(edit @requests, @first_number)
   lapsed = waiting_numbers(@requests, @first_number)
 
-  proof earnings_are_limited(@requests, @values)
-  prove accepted_from(@requests, 0) * @values[0] <= @capacity * @values[0]
-  earned = @requests.sum(request => {
-    if request.is_accepted { request.amount * @values[request.class] } else { 0 }
-  })
-
-  proof no_choice_beats_the_best(@requests, @values, @capacity)
   proof accepting_leaves_the_best_choice(old @requests, @requests, @values, @capacity)
+  earned = earnings(@requests, @values, proof_only(@capacity))
   lost = loss(@requests, @values, @capacity, earned, @hindsight_steps)
+
+  // Start the next period.
   @reserves = reserves
-  @ledger.restart(@reserves)
-  next = @first_number + @requests.size
-  @first_number = if next <= max_first_number { next } else { 1 }
+  @first_number = next_first_number(@first_number, @requests.size)
   @requests.clear()
   @cancellations.clear()
   @changes.clear()
+  @ledger.restart(@reserves)
   Report { reserves: @reserves, earned, lost, accepted_at_close, lapsed }
+}
+
+fn earnings(requests: [Request], values: [Int], capacity: ProofOnly<Int>) -> Int {
+  proved require values.size > 0 and is_ranked(values) and capacity * values[0] <= max_int
+  proved require every request in requests { request.class < values.size }
+  proved require accepted_from(requests, 0) <= capacity
+
+  claim result == earned_by(requests, values)
+  claim 0 <= result <= best_choice(requests, values, capacity)
+
+  proof no_choice_beats_the_best(requests, values, capacity)
+  var total = 0
+  for at, request in requests {
+    invariant total == earned_by(requests[..at], values) and total >= 0
+
+    proof earnings_are_limited(requests[..at + 1], values)
+    prove accepted_from(requests[..at + 1], 0) * values[0] <= capacity * values[0]
+    if request.is_accepted { total += request.amount * values[request.class] }
+  }
+
+  total
 }
 
 fn loss(requests: [Request], values: [Int], capacity: Int, earned: Int, steps: Int) -> Loss {
@@ -101,4 +117,12 @@ fn loss(requests: [Request], values: [Int], capacity: Int, earned: Int, steps: I
   best = hindsight.best_value(items, capacity, earned, steps)
   if best.low == best.high { return :exactly(best.low - earned) }
   :between(best.low - earned, best.high - earned)
+}
+
+// The numbers count on from one period to the next, and start again when they run out.
+fn next_first_number(first_number: Int, requests: Size) -> Int {
+  proved require first_number <= max_first_number
+
+  next = first_number + requests
+  if next <= max_first_number { next } else { 1 }
 }

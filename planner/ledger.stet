@@ -85,15 +85,19 @@ fn Ledger.replace(edit self, edit requests: List<Request>, position: Int, reques
   note_changed(edit @smallest, requests, position, proof_only(old requests))
 }
 
-// Lets any class have the room that was held.
-fn Ledger.release_reserves(edit self, requests: ProofOnly<List<Request>>) {
-  proved require @agrees_with(requests)
+// Releases the reserves, since nobody else can come, and then goes through the list. Returns the
+// numbers that were accepted.
+fn Ledger.offer_all_room(edit self, edit requests: List<Request>, first_number: Int) -> List<Int> {
+  proved require @agrees_with(requests) and 1 <= first_number <= max_first_number
 
-  claim @reserves.is_empty() and @agrees_with(requests)
   claim @capacity == old @capacity and @allowances.size == (old @allowances).size
+  claim requests == offered(old requests, [], @capacity, @allowances.size)
+  claim lists_those_accepted(result, old requests, requests, first_number)
+  claim nobody_fits(requests, [], @capacity) and accepted_from(requests, 0) <= @capacity
 
   for i, reserve in @reserves { @allowances[i + 1] += reserve }
   @reserves.clear()
+  @offer_room(edit requests, first_number)
 }
 
 // A sale counts against its own class's allowance, and each better class's. A negative amount gives
