@@ -3,6 +3,7 @@
 // What a reserve earns isn't smooth: one that's a unit short of a large request is worse than none.
 // So levels are tried all the way to the demand, and a reserve goes to the best in one move.
 
+import ./latecomers { is_nested }
 import ./replay { Period }
 
 // An importer's `must not panic` is refused if a `proved require` calls `Int.max_value()`.
@@ -318,10 +319,4 @@ spec fn Evidence.allows_first(self, plan: [Int]) -> Bool {
           level <= @reserves[i] or (i > 0 and level == plan[i - 1])
         }
     }
-}
-
-spec fn is_nested(reserves: [Int], capacity: Int) -> Bool {
-  every i, reserve in reserves {
-    0 <= reserve <= capacity and every j in 0..i { reserves[j] <= reserve }
-  }
 }

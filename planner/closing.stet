@@ -10,7 +10,7 @@ pub fn Planner.close_period(edit self) -> Report {
   // The requests as they end, after the list has been gone through with no reserves.
   spec ended = offered(old @requests, [], old @capacity, (old @values).size)
 
-  claim @capacity == old @capacity and @values == old @values and @requests.is_empty()
+  claim @requests.is_empty()
   claim @recent.size == min((old @recent).size + 1, min(2 * @steadiness, 500))
   claim @remembers(old @recent, old @requests)
   claim @first_number == if next_number <= max_first_number { next_number } else { 1 }

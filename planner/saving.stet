@@ -85,7 +85,6 @@ pub Planner is StandIn {
     }
 
     saved = try file.upgraded()
-    spec whole = saved
     options = Options {
       starting_reserves: saved.reserves,
       steadiness: saved.steadiness,
