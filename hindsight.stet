@@ -7,8 +7,7 @@
 
 part proofs/knapsack, proofs/search, proofs/ranges
 
-// An importer's `must not panic` is refused if a `proved require` calls `Int.max_value()`.
-const max_int = Int.max_value()
+import ./int_limits { max_int }
 
 pub data Item { amount: Int, unit_value: Int } where amount >= 1 and unit_value >= 1
 

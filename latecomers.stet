@@ -19,11 +19,9 @@ part proofs/planner, proofs/offers
 
 import json { Json }
 import ./hindsight { Item }
+import ./int_limits { max_int }
 import ./nudge { Evidence }
 import ./replay { Ask }
-
-// An importer's `must not panic` is refused if a `proved require` calls `Int.max_value()`.
-const max_int = Int.max_value()
 
 // A period has to start by this number, so that its requests' numbers all fit in an Int.
 const max_first_number = max_int - (1 << 56)

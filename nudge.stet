@@ -3,11 +3,9 @@
 // What a reserve earns isn't smooth: one that's a unit short of a large request is worse than none.
 // So levels are tried all the way to the demand, and a reserve goes to the best in one move.
 
+import ./int_limits { max_int }
 import ./latecomers { is_nested }
 import ./replay { Period }
-
-// An importer's `must not panic` is refused if a `proved require` calls `Int.max_value()`.
-const max_int = Int.max_value()
 
 // Whatever the steadiness, this limits the size of a saved planner and the time that a close takes.
 const max_span = 500

@@ -2,8 +2,7 @@
 
 part proofs/runs
 
-// An importer's `must not panic` is refused if a `proved require` calls `Int.max_value()`.
-const max_int = Int.max_value()
+import ./int_limits { max_int }
 
 // A request that some reserve could have made room for.
 pub data Ask { class: Size, amount: Int } where amount >= 1
