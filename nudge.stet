@@ -4,7 +4,6 @@
 // So levels are tried all the way to the demand, and a reserve goes to the best in one move.
 
 import ./int_limits { max_int }
-import ./latecomers { is_nested }
 import ./replay { Period }
 
 // Whatever the steadiness, this limits the size of a saved planner and the time that a close takes.
@@ -317,4 +316,10 @@ spec fn Evidence.allows_first(self, plan: [Int]) -> Bool {
           level <= @reserves[i] or (i > 0 and level == plan[i - 1])
         }
     }
+}
+
+pub spec fn is_nested(reserves: [Int], capacity: Int) -> Bool {
+  every i, reserve in reserves {
+    0 <= reserve <= capacity and every j in 0..i { reserves[j] <= reserve }
+  }
 }

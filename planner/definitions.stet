@@ -234,8 +234,8 @@ spec fn is_ranked(values: [Int]) -> Bool {
   }
 }
 
+// This only gives importers a name for the definition. Moving it here would need a cycle of
+// imports, and `stet add` would then warn of a loop that may not end.
 pub spec fn is_nested(reserves: [Int], capacity: Int) -> Bool {
-  every i, reserve in reserves {
-    0 <= reserve <= capacity and every j in 0..i { reserves[j] <= reserve }
-  }
+  nudge.is_nested(reserves, capacity)
 }
