@@ -20,7 +20,7 @@ part proofs/planner, proofs/offers
 import json { Json }
 import ./hindsight { Item }
 import ./int_limits { max_int }
-import ./nudge { Evidence }
+import ./reserve_search { Evidence }
 import ./replay { Ask }
 
 // A period has to start by this number, so that its requests' numbers all fit in an Int.
@@ -52,7 +52,7 @@ pub type Planner {
   // Records of the periods that it remembers, oldest first.
   recent: List<List<Run>>,
 }
-  claim @steadiness >= 1 and @recent.size <= nudge.span(@steadiness)
+  claim @steadiness >= 1 and @recent.size <= reserve_search.span(@steadiness)
   claim every period in @recent {
     every run in period { run.class < @values.size }
   }
@@ -171,13 +171,13 @@ pub fn Planner.new(capacity: Int, values: [Int], options: Options = Options {}) 
   }
 
   if capacity < 0 { fail :negative_capacity }
-  top_value = values.first() else fail :no_classes
+  highest_value = values.first() else fail :no_classes
   if values.any(value => value < 1) { fail :value_not_positive }
   for class in 1..values.size {
     if values[class] > values[class - 1] { fail :values_not_ranked }
   }
 
-  if capacity.checked_mul(top_value) is none { fail :total_value_too_large }
+  if capacity.checked_mul(highest_value) is none { fail :total_value_too_large }
 
   reserves = options.starting_reserves else List.filled(values.size - 1, 0)
   if reserves.size != values.size - 1 { fail :wrong_reserve_count }

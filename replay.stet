@@ -24,16 +24,16 @@ pub fn record(asks: [Ask], capacity: Int, classes: Size) -> Period {
 
   claim every run in result { run.class < classes }
   claim if run_count(asks) <= 1000 { spelled_out(result) == asks }
-  claim if top_demand(asks) > 0 {
-    has_fitting_top_request(result, min(top_demand(asks), capacity))
+  claim if class_0_demand(asks) > 0 {
+    holds_class_0_request(result, min(class_0_demand(asks), capacity))
   }
 
   var period = Period()
   for at, ask in asks {
     invariant every run in period { run.class < classes and run.count <= at }
     invariant period.last()?.ask() == asks[..at].last()
-    invariant if top_demand(asks[..at]) > 0 {
-      has_fitting_top_request(period, min(top_demand(asks[..at]), capacity))
+    invariant if class_0_demand(asks[..at]) > 0 {
+      holds_class_0_request(period, min(class_0_demand(asks[..at]), capacity))
     }
 
     invariant spelled_out(period) == asks[..at] and period.size == run_count(asks[..at])
@@ -55,8 +55,8 @@ fn summary(asks: [Ask], capacity: Int, classes: Size) -> Period {
   proved require every ask in asks { ask.class < classes and ask.amount <= capacity }
 
   claim every run in result { run.class < classes }
-  claim if top_demand(asks) > 0 {
-    has_fitting_top_request(result, min(top_demand(asks), capacity))
+  claim if class_0_demand(asks) > 0 {
+    holds_class_0_request(result, min(class_0_demand(asks), capacity))
   }
 
   grain = max(capacity / grains_per_capacity, 1)
@@ -65,13 +65,14 @@ fn summary(asks: [Ask], capacity: Int, classes: Size) -> Period {
   for at, ask in kept {
     invariant grain - left <= max(capacity, 0)
     invariant if at > 0 {
-      tallies[0].total <= top_demand(kept[..at])
+      tallies[0].total <= class_0_demand(kept[..at])
     } else {
       tallies.all(tally => tally.total == 0)
     }
 
-    invariant if top_demand(kept[..at]) > 0 {
-      tallies[0].count > 0 or has_fitting_top_request(period, min(top_demand(kept[..at]), capacity))
+    invariant if class_0_demand(kept[..at]) > 0 {
+      tallies[0].count > 0
+        or holds_class_0_request(period, min(class_0_demand(kept[..at]), capacity))
     }
 
     invariant every tally in tallies { tally.total <= grain - left }
@@ -97,14 +98,14 @@ fn earliest(asks: [Ask], capacity: Int, grain: Int) -> List<Ask> {
   require grain >= 1
 
   claim every ask in result { asks.has(ask) }
-  claim top_demand(result) <= top_demand(asks)
-  claim if capacity > 0 and top_demand(asks) > 0 { top_demand(result) > 0 }
+  claim class_0_demand(result) <= class_0_demand(asks)
+  claim if capacity > 0 and class_0_demand(asks) > 0 { class_0_demand(result) > 0 }
 
   var kept = List<Ask>(), budgets = Map<(Int, Bool), Int>()
   for at, ask in asks {
-    invariant 0 <= top_demand(kept) <= top_demand(asks[..at])
-    invariant if capacity > 0 and top_demand(kept) == 0 {
-      top_demand(asks[..at]) == 0 and not budgets.has((0, true)) and not budgets.has((0, false))
+    invariant 0 <= class_0_demand(kept) <= class_0_demand(asks[..at])
+    invariant if capacity > 0 and class_0_demand(kept) == 0 {
+      class_0_demand(asks[..at]) == 0 and not budgets.has((0, true)) and not budgets.has((0, false))
     }
 
     edit budget = budgets.get_or_insert((ask.class, ask.amount > grain), capacity)
@@ -123,17 +124,20 @@ data Tally { total: Int = 0, count: Int = 0 } where 0 <= count <= total
 // Adds as many requests as each class made, with the same total, starting with the cheapest class.
 fn add_evenly(edit period: Period, tallies: [Tally]) {
   claim every room: Int {
-    if has_fitting_top_request(old period, room)
-        or (tallies.first() is some(top) and top.count > 0 and top.total <= room) {
-      has_fitting_top_request(period, room)
+    if holds_class_0_request(old period, room)
+        or (tallies.first() is some(first) and first.count > 0 and first.total <= room) {
+      holds_class_0_request(period, room)
     }
   }
 
   for class, tally in reverse tallies {
     invariant every room: Int {
-      if has_fitting_top_request(old period, room)
-          or (class == 0 and tallies.first() is some(top) and top.count > 0 and top.total <= room) {
-        has_fitting_top_request(period, room)
+      if holds_class_0_request(old period, room)
+          or (class == 0
+            and tallies.first() is some(first)
+            and first.count > 0
+            and first.total <= room) {
+        holds_class_0_request(period, room)
       }
     }
 
@@ -150,8 +154,8 @@ fn add_evenly(edit period: Period, tallies: [Tally]) {
 
 fn add(edit period: Period, run: Run) {
   claim every room: Int {
-    if has_fitting_top_request(old period, room) or (run.class == 0 and run.amount <= room) {
-      has_fitting_top_request(period, room)
+    if holds_class_0_request(old period, room) or (run.class == 0 and run.amount <= room) {
+      holds_class_0_request(period, room)
     }
   }
 
@@ -171,9 +175,9 @@ pub fn earned(period: Period, capacity: Int, reserves: [Int], values: [Int]) -> 
   proved require every value in values { value >= 1 and capacity * value <= max_int }
   proved require every run in period { run.class < values.size }
 
-  spec top = values.max() else 0
+  spec highest_value = values.max() else 0
 
-  claim 0 <= result <= capacity * top
+  claim 0 <= result <= capacity * highest_value
   claim result == value_of(accepted(spelled_out(period), capacity, reserves), values)
 
   var allowances = full_allowances(capacity, reserves), total = 0
@@ -186,7 +190,7 @@ pub fn earned(period: Period, capacity: Int, reserves: [Int], values: [Int]) -> 
     }
 
     invariant allowances.size == values.size and allowances.all(left => 0 <= left <= capacity)
-    invariant 0 <= total <= (capacity - allowances[0]) * top
+    invariant 0 <= total <= (capacity - allowances[0]) * highest_value
 
     proof a_run_is_accepted_until_it_fills_its_room(
       spelled_out(period[..at]),
@@ -198,7 +202,7 @@ pub fn earned(period: Period, capacity: Int, reserves: [Int], values: [Int]) -> 
       values,
     )
     sold = sell(edit allowances, run)
-    prove sold * values[run.class] <= sold * top <= capacity * top
+    prove sold * values[run.class] <= sold * highest_value <= capacity * highest_value
     total += sold * values[run.class]
   }
 
@@ -211,7 +215,7 @@ pub fn spare(period: Period, room: Int, reserves: [Int]) -> Int {
   proved require room >= 0 and every reserve in reserves { 0 <= reserve <= room }
 
   claim 0 <= result <= room
-  claim if reserves.is_empty() and result < room { has_fitting_top_request(period, room - result) }
+  claim if reserves.is_empty() and result < room { holds_class_0_request(period, room - result) }
 
   var allowances = full_allowances(room, reserves)
   for run in period {
@@ -249,12 +253,12 @@ fn sell(edit allowances: List<Int>, run: Run) -> Int {
 }
 
 // Whether class 0 made a request that this much room would hold.
-pub spec fn has_fitting_top_request(period: [Run], room: Int) -> Bool {
+pub spec fn holds_class_0_request(period: [Run], room: Int) -> Bool {
   any run in period { run.class == 0 and run.amount <= room }
 }
 
 // How much class 0 asked for.
-pub spec fn top_demand(asks: [Ask]) -> Int {
+pub spec fn class_0_demand(asks: [Ask]) -> Int {
   asks.sum(ask => if ask.class == 0 { ask.amount } else { 0 })
 }
 

@@ -230,8 +230,8 @@ pub fn Planner.change_amount(edit self, number: Int, amount: Int) -> List<Int> f
     fail :no_room(reason)
   }
 
+  after = @requests_and_cancellations()
   @ledger.replace(edit @requests, position, Request { ..request, amount })
-  after = @requests.size + @cancellations.size
   @changes.push(Change { position, after, from: request.amount, to: amount })
   accepted = @ledger.offer_room(edit @requests, @first_number)
 
@@ -247,6 +247,9 @@ pub fn Planner.change_amount(edit self, number: Int, amount: Int) -> List<Int> f
   )
   accepted
 }
+
+// Counts what a Change's `after` does.
+fn Planner.requests_and_cancellations(self) -> Int { @requests.size + @cancellations.size }
 
 // Returns where the request with this number is in `requests`.
 fn Planner.position(self, number: Int) -> Int fails NumberError {

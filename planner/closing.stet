@@ -46,7 +46,7 @@ pub fn Planner.close_period(edit self) -> Report {
 
   // The first reserve is never moved to where it holds room, but too little for any recent request.
   claim if @reserves.size > 0 and @reserves[0] != old @reserves[0] and @reserves[0] > 0 {
-    any period in @recent { replay.has_fitting_top_request(period, @reserves[0]) }
+    any period in @recent { replay.holds_class_0_request(period, @reserves[0]) }
   }
 
   // Reserves never stay put when it would pay to follow the period's demand.

@@ -178,8 +178,9 @@ pub spec fn Planner.remembers(self, earlier: [List<Run>], requests: [Request]) -
 }
 
 // Whether room for all of class 0's demand would hold one of its remembered requests.
-spec fn Planner.remembers_top_demand(self) -> Bool {
-  @served(0) == 0 or any period in @recent { replay.has_fitting_top_request(period, @served(0)) }
+spec fn Planner.remembers_class_0_demand(self) -> Bool {
+  @capped_demand(0) == 0
+    or any period in @recent { replay.holds_class_0_request(period, @capped_demand(0)) }
 }
 
 // The requests that some reserve could have made a difference to, in order.
@@ -205,10 +206,13 @@ pub spec fn demand_above(requests: [Request], last: Int, capacity: Int) -> Int {
   })
 }
 
-// How much of the demand from classes 0 to `last` the capacity could have served.
-pub spec fn Planner.served(self, last: Int) -> Int {
+// The open period's demand from classes 0 to `last`, as far as the capacity.
+pub spec fn Planner.capped_demand(self, last: Int) -> Int {
   min(demand_above(@requests, last, @capacity), @capacity)
 }
+
+// The earlier name of `capped_demand`, which importers' claims may still use.
+pub spec fn Planner.served(self, last: Int) -> Int { @capped_demand(last) }
 
 spec fn demand_of(requests: [Request], class: Int, capacity: Int) -> Int {
   requests.sum(request => if request.class == class and request.counts_in(capacity) {
@@ -237,5 +241,5 @@ spec fn is_ranked(values: [Int]) -> Bool {
 // This only gives importers a name for the definition. Moving it here would need a cycle of
 // imports, and `stet add` would then warn of a loop that may not end.
 pub spec fn is_nested(reserves: [Int], capacity: Int) -> Bool {
-  nudge.is_nested(reserves, capacity)
+  reserve_search.is_nested(reserves, capacity)
 }

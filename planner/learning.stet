@@ -4,15 +4,15 @@ part of latecomers
 
 fn Planner.remember_period(edit self) {
   claim identical(self, Planner { ..old self, recent: @recent })
-  claim @recent.size == min((old @recent).size + 1, nudge.span(@steadiness))
+  claim @recent.size == min((old @recent).size + 1, reserve_search.span(@steadiness))
   claim @remembers(old @recent, @requests)
-  claim @remembers_top_demand()
+  claim @remembers_class_0_demand()
 
   asks = usable_requests(@requests, @capacity)
     .map(request => Ask { class: request.class, amount: request.amount })
   prove asks == asks_in(@requests, @capacity)
-  prove replay.top_demand(asks) == demand_above(@requests, 0, @capacity)
-  if @recent.size == nudge.span(@steadiness) { _ = @recent.remove(0) }
+  prove replay.class_0_demand(asks) == demand_above(@requests, 0, @capacity)
+  if @recent.size == reserve_search.span(@steadiness) { _ = @recent.remove(0) }
   @recent.push(replay.record(asks, @capacity, @values.size))
 }
 
@@ -25,7 +25,7 @@ fn usable_requests(requests: [Request], capacity: Int) -> List<Request> {
 }
 
 fn Planner.next_reserves(self) -> List<Int> {
-  proved require @remembers_top_demand()
+  proved require @remembers_class_0_demand()
 
   claim @evidence().misses_no_move_to_demand(result)
   claim result.size == @reserves.size and is_nested(result, @capacity)
@@ -38,7 +38,7 @@ fn Planner.next_reserves(self) -> List<Int> {
   }
 
   claim if result.size > 0 and result[0] != @reserves[0] and result[0] > 0 {
-    any period in @recent { replay.has_fitting_top_request(period, result[0]) }
+    any period in @recent { replay.holds_class_0_request(period, result[0]) }
   }
 
   @evidence().next_reserves()
@@ -48,7 +48,7 @@ fn Planner.evidence(self) -> Evidence {
   claim result.capacity == @capacity and result.values == @values and result.reserves == @reserves
   claim result.recent == @recent and result.span == min(2 * @steadiness, 500)
   claim result.is_trusted == @is_trusted and result.demands.size == @reserves.size
-  claim every i, demand in result.demands { demand == @served(i) }
+  claim every i, demand in result.demands { demand == @capped_demand(i) }
 
   Evidence {
     capacity: @capacity,
@@ -56,7 +56,7 @@ fn Planner.evidence(self) -> Evidence {
     reserves: @reserves,
     demands: @demands(),
     recent: @recent,
-    span: nudge.span(@steadiness),
+    span: reserve_search.span(@steadiness),
     is_trusted: @is_trusted,
   }
 }
@@ -64,14 +64,14 @@ fn Planner.evidence(self) -> Evidence {
 // Returns the demand above each reserve, as far as the capacity.
 fn Planner.demands(self) -> List<Int> {
   claim result.size == @reserves.size and is_nested(result, @capacity)
-  claim every i, demand in result { demand == @served(i) }
+  claim every i, demand in result { demand == @capped_demand(i) }
 
   asked = @asked_by_class()
   var demands = List<Int>(), total = 0
   for i in 0..@reserves.size {
     invariant demands.size == i
       and total >= 0
-      and total == @served(i - 1)
+      and total == @capped_demand(i - 1)
       and is_nested(demands, total)
 
     total += min(asked[i], @capacity - total)

@@ -93,7 +93,7 @@ pub Planner is StandIn {
 
     fresh = Planner(saved.capacity, saved.values, options) catch _ { return none }
     recent = try saved.recent
-    if recent.size > nudge.span(fresh.steadiness) { return none }
+    if recent.size > reserve_search.span(fresh.steadiness) { return none }
     if recent.any(period => period.any(run => run.class >= fresh.values.size)) { return none }
     first_number = saved.first_number
     if not (1 <= first_number <= max_first_number) { return none }
@@ -167,8 +167,8 @@ fn Planner.redo(
       ) == @requests
     }
 
-    made = @requests.size + @cancellations.size
-    if changes.get(@changes.size) is some(change) and change.after == made {
+    if changes.get(@changes.size) is some(change)
+        and change.after == @requests_and_cancellations() {
       proof earlier_calls_could_be_made(
         requests,
         cancellations,

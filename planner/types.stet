@@ -158,14 +158,28 @@ fn Request.status(self) -> Status {
   if @is_accepted { :accepted } else if @may_wait { :waiting } else { :declined }
 }
 
+// This is the code's test, and `waits` is the claims'. Code can't call a spec function, and if the
+// claims called this one, they'd share any slip in `status`.
 fn Request.is_waiting(self) -> Bool { @status() is :waiting }
 
-// The period's request at this position was cancelled, when `after` requests had been made.
-pub data Cancellation { position: Size, after: Size } where position < after
+// The period's request at this position was cancelled.
+pub data Cancellation {
+  position: Size,
 
-// The amount of the period's request at this position was changed, when `after` requests and
-// cancellations had been made in all.
-pub data Change { position: Size, after: Int, from: Int, to: Int } where from >= 0 and to >= 0
+  // How many of the period's requests came before it.
+  after: Size,
+} where position < after
+
+// The amount of the period's request at this position was changed.
+pub data Change {
+  position: Size,
+
+  // How many of the period's requests and cancellations came before it, added together. That's not
+  // what a Cancellation's counts, but both saved files and importers' code use this name.
+  after: Int,
+  from: Int,
+  to: Int,
+} where from >= 0 and to >= 0
 
 // Requests in a row from one class, each for the same amount, in a period that's remembered.
 pub type Run = replay.Run

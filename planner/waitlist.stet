@@ -180,6 +180,7 @@ fn Request.is_waiting_in(self, class: Int) -> Bool { @is_waiting() and @class ==
 
 // The claims about the list are written in terms of these definitions.
 
+// The code has its own test, `is_waiting`, which is proved against this one.
 pub spec fn Request.waits(self) -> Bool { @may_wait and not @is_accepted and not @is_cancelled }
 
 pub spec fn Request.cancelled(self) -> Request {

@@ -304,7 +304,7 @@ spec fn Evidence.furthest(self, i: Int) -> Int {
 
 spec fn Evidence.is_of_use(self, first_reserve: Int) -> Bool {
   first_reserve == 0
-    or any period in @recent { replay.has_fitting_top_request(period, first_reserve) }
+    or any period in @recent { replay.holds_class_0_request(period, first_reserve) }
 }
 
 spec fn Evidence.allows_first(self, plan: [Int]) -> Bool {
