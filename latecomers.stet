@@ -23,7 +23,8 @@ import ./int_limits { max_int }
 import ./reserve_search { Evidence }
 import ./replay { Ask }
 
-// A period has to start by this number, so that its requests' numbers all fit in an Int.
+// A period has to start by this number, so that its requests' numbers all fit in an Int. A list's
+// size is a Size, which is at most 2^56, so no period has more requests than that.
 const max_first_number = max_int - (1 << 56)
 
 pub type Planner {

@@ -13,14 +13,17 @@ pub data Run { class: Size, amount: Int, count: Int } where amount >= 1 and coun
 pub type Period = List<Run>
 
 // A period of up to this many runs is recorded just as it came.
-const max_exact_runs = 1000
+pub const max_exact_runs = 1000
+
+// Other claims use the name, so this holds them to the number that README.md promises.
+claim max_exact_runs == 1000
 
 // Returns the period as it came, or a summary if it's too long to keep.
 pub fn record(asks: [Ask], capacity: Int, classes: Size) -> Period {
   proved require every ask in asks { ask.class < classes and ask.amount <= capacity }
 
   claim every run in result { run.class < classes }
-  claim if run_count(asks) <= 1000 { spelled_out(result) == asks }
+  claim if run_count(asks) <= max_exact_runs { spelled_out(result) == asks }
   claim if class_0_demand(asks) > 0 {
     holds_class_0_request(result, min(class_0_demand(asks), capacity))
   }

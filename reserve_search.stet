@@ -7,7 +7,10 @@ import ./int_limits { max_int }
 import ./replay { Period }
 
 // Whatever the steadiness, this limits the size of a saved planner and the time that a close takes.
-const max_span = 500
+pub const max_span = 500
+
+// Other claims use the name, so this holds them to the number that README.md promises.
+claim max_span == 500
 
 // The way from a reserve to the demand is tried in this many equal steps.
 const steps = 16
@@ -15,6 +18,8 @@ const steps = 16
 // Returns how many periods a planner remembers.
 pub fn span(steadiness: Int) -> Int {
   require steadiness >= 1
+
+  claim result == min(2 * steadiness, max_span)
 
   2 * min(steadiness, max_span / 2)
 }
@@ -187,6 +192,11 @@ fn Evidence.moved(self, plan: [Int], i: Int, level: Int, shift: Int) -> List<Int
   next
 }
 
+// These bounds only show that `gain` can't overflow, so they needn't be tight. A period's gain is
+// the difference of two Ints, and it's counted at most `max_span` times, which is under 2^10.
+const max_period_gain: i128 = 1 << 64
+const max_weighted_gain: i128 = max_period_gain * (1 << 10)
+
 // Returns how much more than `baseline` the plan would have earned, or 0 if it doesn't pay. The
 // latest period is counted `span` times, and each before it once less.
 fn Evidence.gain(self, plan: [Int], baseline: [Int]) -> i128 {
@@ -199,11 +209,12 @@ fn Evidence.gain(self, plan: [Int], baseline: [Int]) -> i128 {
   unseen = @span - @recent.size
   var total = i128(0), worst = i128(0)
   for at, earned in @earnings(plan) {
-    invariant -(1 << 74) * at <= total <= (1 << 74) * at and -(1 << 64) <= worst <= 0
+    invariant -max_weighted_gain * at <= total <= max_weighted_gain * at
+    invariant -max_period_gain <= worst <= 0
     invariant if baseline == @earnings(plan) { total == 0 }
 
     gain = i128(earned) - baseline[at]
-    prove -(1 << 74) <= gain * (unseen + at + 1) <= 1 << 74
+    prove -max_weighted_gain <= gain * (unseen + at + 1) <= max_weighted_gain
     total += gain * (unseen + at + 1)
     worst = min(worst, gain)
   }

@@ -11,7 +11,7 @@ pub fn Planner.close_period(edit self) -> Report {
   spec ended = offered(old @requests, [], old @capacity, (old @values).size)
 
   claim @requests.is_empty()
-  claim @recent.size == min((old @recent).size + 1, min(2 * @steadiness, 500))
+  claim @recent.size == min((old @recent).size + 1, min(2 * @steadiness, reserve_search.max_span))
   claim @remembers(old @recent, old @requests)
   claim @first_number == if next_number <= max_first_number { next_number } else { 1 }
   claim result.reserves == @reserves

@@ -174,7 +174,7 @@ pub spec fn Planner.remembers(self, earlier: [List<Run>], requests: [Request]) -
   latest = @recent.last() else return false
   asks = asks_in(requests, @capacity)
   earlier.ends_with(@recent[..@recent.size - 1])
-    and if replay.run_count(asks) <= 1000 { replay.spelled_out(latest) == asks }
+    and if replay.run_count(asks) <= replay.max_exact_runs { replay.spelled_out(latest) == asks }
 }
 
 // Whether room for all of class 0's demand would hold one of its remembered requests.

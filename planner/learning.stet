@@ -46,7 +46,7 @@ fn Planner.next_reserves(self) -> List<Int> {
 
 fn Planner.evidence(self) -> Evidence {
   claim result.capacity == @capacity and result.values == @values and result.reserves == @reserves
-  claim result.recent == @recent and result.span == min(2 * @steadiness, 500)
+  claim result.recent == @recent and result.span == min(2 * @steadiness, reserve_search.max_span)
   claim result.is_trusted == @is_trusted and result.demands.size == @reserves.size
   claim every i, demand in result.demands { demand == @capped_demand(i) }
 
