@@ -20,8 +20,8 @@ part proofs/planner, proofs/offers
 import json { Json }
 import ./hindsight { Item }
 import ./int_limits { max_int }
-import ./reserve_search { Evidence }
 import ./replay { Ask }
+import ./reserve_search { Evidence }
 
 // A period has to start by this number, so that its requests' numbers all fit in an Int. A list's
 // size is a Size, which is at most 2^56, so no period has more requests than that.
