@@ -40,6 +40,9 @@
 - Values are whole numbers of at least 1, and the capacity times the highest has to fit in an Int.
   Two classes may have the same value, and then the one that's listed first ranks higher.
 - A request for 0 is accepted.
+- Each `request` or `book` that succeeds uses one number, even if it's declined.
+- A request can be changed any number of times, even to 0 or to what it has, and can still be
+  cancelled. A refused raise doesn't wait.
 - A cancelled request stays in `requests`, marked as cancelled, until the period closes.
 - A change that's wrong in several ways fails for the first of these: its number, a request that
   isn't accepted, a negative amount, and no room.
@@ -47,6 +50,12 @@
 - A later version may add fields with defaults to a public record, so a pattern on one needs a `..`.
 
 **Learning**
+- Reserves are tried in order, each both alone and with the later ones moving along. Each is tried
+  at 17 evenly spaced levels, rounded down to the most that whole requests from above would have
+  needed in any remembered period. So a load of 800 gets 800 or nothing. Rule 11's two moves are
+  tried last, with no rounding.
+- With starting reserves, each period that the memory still lacks counts against a move, as if the
+  room would have been sold to the class that it's taken from.
 - Demand reaches a reserve even if it can't use it. With two valuable requests for 6 in every period
   and a capacity of 10, a new planner holds 6, but one that starts at 10 stays at 10.
 - If several levels would pay equally well, a reserve that moves takes the highest that was tried.

@@ -1,5 +1,5 @@
-// Checks when reserves move, against a slow model of the rule in README.md. It keeps every period
-// in full, and replays them through real planners.
+// Checks when reserves move, against a slow model of the rule in README.md and NOTES.md. It keeps
+// every period in full, and replays them through real planners.
 import latecomers { Options, Planner }
 import random
 import ../helpers { Period, drawn_asks, earned_with, run_period }

@@ -1,4 +1,4 @@
-// The ways of losing money that README.md warns of.
+// README.md's examples of losing money to raises and late cancellations.
 import latecomers { Options, Planner, Report }
 import ../helpers { asks }
 
