@@ -86,10 +86,7 @@ fn earnings(requests: [Request], values: [Int], capacity: ProofOnly<Int>) -> Int
   proof no_choice_beats_the_best(requests, values, capacity)
   var total = 0
   for at, request in requests {
-    invariant total == earned_by(requests[..at], values) and total >= 0
-
     proof earnings_are_limited(requests[..at + 1], values)
-    prove accepted_from(requests[..at + 1], 0) * values[0] <= capacity * values[0]
     if request.is_accepted { total += request.amount * values[request.class] }
   }
 

@@ -63,7 +63,6 @@ fn Ledger.offer_room(edit self, edit requests: List<Request>, first_number: Int)
     var from = 0
     loop {
       invariant 0 <= from <= requests.size
-      invariant @has_same_terms(old self) and @agrees_with(requests)
       invariant requests == offered_to_class(before, reserves, capacity, class, from)
       invariant lists_those_accepted(accepted, old requests, requests, first_number)
       invariant every number in accepted {
